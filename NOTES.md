@@ -1,0 +1,14 @@
+# Notes
+
+## Open questions about the spec
+- **Which fees?** The spec names no marketplace, so the rates come from a file, and the sample's are made up. The voucher comes off first, and commission and shipping are charged on what the buyer then pays. A band's rate applies to that whole amount, and not just to the part inside the band.
+- **Which prices are permitted?** Taken to be the multiples of the marketplace's price step, from its minimum price up to and including the merchant's ceiling. With no step or minimum, that's every whole rupiah from Rp1.
+- **Is a loss of Rp1 worth marking?** Two fees can round up at the same price, so with a step of Rp1 there's such a dip every few hundred rupiah. They would bury the real ones, so the report says that it leaves them out, and `--all-dips` lists them. The suggested price always takes them into account.
+
+## Rules that must always hold
+1. If I charge the suggested price, the old payout routine leaves me at least my target, in whole rupiah.
+2. No lower permitted price would have left me my target.
+3. I'm never told to charge a price that's above my ceiling, or that the marketplace doesn't permit.
+4. I get no price only when no permitted price meets my target, and then I'm told exactly how far short the best one falls.
+5. Every price in a marked range leaves me less than a cheaper price does, and every price that loses me more than Rp1 in that way is in a marked range.
+6. Every payout that I'm shown is the old routine's own figure.
