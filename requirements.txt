@@ -1,0 +1,1 @@
+# files: legacy/seller_pricing.py

@@ -1,0 +1,49 @@
+// Terms for tests. The generated ones change band within a few hundred rupiah, so that a test can
+// try every price.
+import ./fees { Band, Fee, Hundredths, Rounding, Terms, Voucher }
+
+pub type Small = Int where 0 <= it <= 300
+pub type Tiny = Int where 0 <= it <= 40
+
+// Generated numbers lean toward 0, so the whole percents are drawn apart from the hundredths.
+pub data Rate { percents: u8, hundredths: u8 }
+
+pub data Charge { rate: Rate, cap: Tiny?, flat: Tiny }
+pub data SampleFee { first: Charge, later: List<(Small, Charge)>, rounding: Rounding }
+pub data Sample { commission: SampleFee, shipping: SampleFee, min_spend: Small, discount: Charge }
+
+// The band's rate is less than `limit`, in hundredths of a percent.
+fn Charge.band(self, start: Int, limit: Int) -> Band {
+  percent = Hundredths.units((Int(@rate.percents) * 100 + @rate.hundredths) % limit)
+  Band { start, percent, cap: @cap, flat: @flat }
+}
+
+fn SampleFee.fee(self, limit: Int) -> Fee {
+  var bands: List<Band> = [@first.band(0, limit)], start = 0
+  for (gap, charge) in @later {
+    start += gap + 1
+    bands.push(charge.band(start, limit))
+  }
+
+  Fee { bands, rounding: @rounding }
+}
+
+pub fn Sample.terms(self) -> Terms {
+  commission = @commission.fee(10_000)
+  top_rate = commission.bands.map(band => band.percent.units).max() else panic("a fee has a band")
+  off = @discount.band(0, 10_001)
+  Terms {
+    commission,
+    shipping: @shipping.fee(10_000 - top_rate),
+    voucher: Voucher { min_spend: @min_spend, percent: off.percent, cap: off.cap, flat: off.flat },
+  }
+}
+
+// The commission jumps from 5% to 8% at Rp100.000.
+pub const cliff = Terms {
+  commission: Fee { bands: [Band { percent: 5 }, Band { start: 100_000, percent: 8 }] },
+}
+
+// Both fees round up at 1, 11, 21 and so on, where the payout falls by Rp1.
+const tenth = Fee { bands: [Band { percent: 10 }], rounding: :up }
+pub const two_tenths = Terms { commission: tenth, shipping: tenth }
