@@ -66,11 +66,78 @@ fn Fee.charge(self, paid: Rupiah) -> Int {
   percent_of(paid, band.percent, @rounding, band.cap) + band.flat
 }
 
+fn Terms.after_fees(self, paid: Rupiah) -> Int {
+  paid - @commission.charge(paid) - @shipping.charge(paid)
+}
+
 // What the merchant keeps from one sale. Flat fees can make it negative.
 pub fn Terms.payout(self, price: Rupiah) -> Int {
   claim never panics
   claim result <= price
 
-  paid = @voucher.paid(price)
-  paid - @commission.charge(paid) - @shipping.charge(paid)
+  @after_fees(@voucher.paid(price))
+}
+
+// The most that rounding alone can take from a payout as the price rises. It happens when both fees
+// go up by a rupiah at the same price.
+pub const rounding_loss = 1
+
+// No price from `low` to `high` leaves more than `loss` below what a cheaper one of them does.
+pub spec fn Terms.falls_at_most(self, low: Rupiah, high: Rupiah, loss: Int) -> Bool {
+  every cheaper in low..=high {
+    every dearer in cheaper..=high { @payout(dearer) >= @payout(cheaper) - loss }
+  }
+}
+
+// A limit on how far the payout can fall as the price rises from `low` to `high`, which is what
+// lets a search skip prices. It's none if the voucher or another band starts on the way.
+pub fn Terms.max_fall(self, low: Rupiah, high: Rupiah) -> Int? {
+  claim if result is some(fall) {
+    0 <= fall <= rounding_loss and @falls_at_most(low, high, fall)
+  }
+
+  claim if low == high { result == 0 }
+
+  if low < @voucher.min_spend <= high { return none }
+  least = @voucher.paid(low)
+  most = @voucher.paid(high)
+  if least == most { return 0 }
+  if not @is_same_bands(least, most) { return none }
+  prove every cheaper in low..=high {
+    every dearer in cheaper..=high { @payout(dearer) >= @payout(cheaper) - rounding_loss }
+  } by {
+    paid_never_falls(@voucher, low, cheaper)
+    paid_never_falls(@voucher, cheaper, dearer)
+    paid_never_falls(@voucher, dearer, high)
+    only_rounding_loses(self, least, @voucher.paid(cheaper), @voucher.paid(dearer), most)
+  }
+
+  rounding_loss
+}
+
+fn Terms.is_same_bands(self, paid: Rupiah, other: Rupiah) -> Bool {
+  @commission.band_index(paid) == @commission.band_index(other)
+    and @shipping.band_index(paid) == @shipping.band_index(other)
+}
+
+// Away from the voucher's start, the buyer never pays less at a higher price.
+proof fn paid_never_falls(voucher: Voucher, low: Rupiah, high: Rupiah) {
+  require low <= high, not (low < voucher.min_spend <= high)
+  claim voucher.paid(low) <= voucher.paid(high)
+}
+
+// Inside a band, a fee grows by its rate, and by less than a rupiah more. A cap only slows it.
+proof fn charge_follows_rate(fee: Fee, low: Rupiah, high: Rupiah) {
+  require low <= high, fee.band_index(low) == fee.band_index(high)
+  claim (fee.charge(high) - fee.charge(low)) * whole
+    < (high - low) * fee.bands[fee.band_index(low)].percent.units + whole
+}
+
+// The two rates add up to less than 100%, so only their rounding can outgrow what the buyer pays.
+proof fn only_rounding_loses(terms: Terms, least: Rupiah, low: Rupiah, high: Rupiah, most: Rupiah) {
+  require least <= low <= high <= most, terms.is_same_bands(least, most)
+  claim terms.after_fees(high) >= terms.after_fees(low) - rounding_loss
+
+  charge_follows_rate(terms.commission, low, high)
+  charge_follows_rate(terms.shipping, low, high)
 }

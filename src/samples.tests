@@ -1,6 +1,7 @@
 // Terms for tests. The generated ones change band within a few hundred rupiah, so that a test can
 // try every price.
 import ./fees { Band, Fee, Hundredths, Rounding, Terms, Voucher }
+import ./prices { Prices }
 
 pub type Small = Int where 0 <= it <= 300
 pub type Tiny = Int where 0 <= it <= 40
@@ -47,3 +48,21 @@ pub const cliff = Terms {
 // Both fees round up at 1, 11, 21 and so on, where the payout falls by Rp1.
 const tenth = Fee { bands: [Band { percent: 10 }], rounding: :up }
 pub const two_tenths = Terms { commission: tenth, shipping: tenth }
+
+pub fn prices_between(low: Int, high: Int, step: Int = 1) -> Prices {
+  Prices.between(low, high, step) else panic("the test has no prices")
+}
+
+// A minimum price, a step and a ceiling that leave at least one price.
+pub data Limits { min_price: Tiny, gap: Tiny, shrink: Small }
+
+fn Limits.ceiling(self) -> Int { 680 - 2 * @shrink }
+
+pub fn Limits.prices(self) -> Prices { prices_between(@min_price, @ceiling(), @gap + 1) }
+
+// The same prices, worked out without `Prices`.
+pub fn Limits.list(self) -> List<Int> {
+  List
+    .filled_by(@ceiling() + 1, price => price)
+    .filter(price => price >= @min_price and price % (@gap + 1) == 0)
+}
