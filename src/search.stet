@@ -26,3 +26,38 @@ pub fn lowest_meeting(terms: Terms, prices: Prices, target: Int) -> Rupiah? {
   lowest_meeting(terms, prices.up_to(middle), target)
     else lowest_meeting(terms, prices.above(middle), target)
 }
+
+// The price that leaves the most. Of several that do, it's the highest.
+pub fn best_paying(terms: Terms, prices: Prices) -> Rupiah {
+  claim prices.has(result)
+  claim every price: Rupiah {
+    if prices.has(price) { not beats(terms, price, result) }
+  }
+
+  best_against(terms, prices, prices.last)
+}
+
+spec fn beats(terms: Terms, price: Rupiah, other: Rupiah) -> Bool {
+  terms.payout(price) > terms.payout(other)
+    or (terms.payout(price) == terms.payout(other) and price > other)
+}
+
+// The best of these prices and `best`. The dearer half goes first, as it rules out the most.
+fn best_against(terms: Terms, prices: Prices, best: Rupiah) -> Rupiah {
+  require best >= prices.last
+  claim result == best or (prices.has(result) and beats(terms, result, best))
+  claim every price: Rupiah {
+    if prices.has(price) { not beats(terms, price, result) }
+  }
+
+  claim terminates
+  decreases prices.last - prices.first
+
+  at_last = terms.payout(prices.last)
+  leader = if at_last > terms.payout(best) { prices.last } else { best }
+  fall = terms.max_fall(prices.first, prices.last)
+  if fall is some(limit) and at_last + limit <= terms.payout(leader) { return leader }
+
+  middle = prices.middle()
+  best_against(terms, prices.up_to(middle), best_against(terms, prices.above(middle), leader))
+}

@@ -37,3 +37,20 @@ test "prices that a voucher swallows are skipped" {
   terms = Terms { ..cliff, voucher: Voucher { percent: 100 } }
   expect lowest_meeting(terms, prices_between(1, max_rupiah), 1) is none
 }
+
+test "the best price is the one found by trying each in the old routine" (
+  sample: Sample,
+  limits: Limits,
+) {
+  terms = sample.terms()
+  listed = limits.list()
+  payouts = Legacy.payouts(terms, listed)
+  most = payouts.max()
+  expected = payouts.find_last_where(payout => payout == most).map(at => listed[at])
+  expect best_paying(terms, limits.prices()) == expected
+}
+
+test "the best price needn't be the ceiling" {
+  expect best_paying(cliff, prices_between(1, 102_000, step: 100)) == 99_900
+  expect best_paying(cliff, prices_between(1, max_rupiah)) == max_rupiah
+}
