@@ -61,3 +61,32 @@ fn best_against(terms: Terms, prices: Prices, best: Rupiah) -> Rupiah {
   middle = prices.middle()
   best_against(terms, prices.up_to(middle), best_against(terms, prices.above(middle), leader))
 }
+
+// A price that leaves the least.
+pub fn worst_paying(terms: Terms, prices: Prices) -> Rupiah {
+  claim prices.has(result)
+  claim every price: Rupiah {
+    if prices.has(price) { terms.payout(result) <= terms.payout(price) }
+  }
+
+  worst_against(terms, prices, prices.first)
+}
+
+// The worst of these prices and `worst`. The cheaper half goes first, as it rules out the most.
+fn worst_against(terms: Terms, prices: Prices, worst: Rupiah) -> Rupiah {
+  claim result == worst or (prices.has(result) and terms.payout(result) < terms.payout(worst))
+  claim every price: Rupiah {
+    if prices.has(price) { terms.payout(result) <= terms.payout(price) }
+  }
+
+  claim terminates
+  decreases prices.last - prices.first
+
+  at_first = terms.payout(prices.first)
+  loser = if at_first < terms.payout(worst) { prices.first } else { worst }
+  fall = terms.max_fall(prices.first, prices.last)
+  if fall is some(limit) and at_first - limit >= terms.payout(loser) { return loser }
+
+  middle = prices.middle()
+  worst_against(terms, prices.above(middle), worst_against(terms, prices.up_to(middle), loser))
+}

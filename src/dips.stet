@@ -1,0 +1,104 @@
+// Finds the ranges of prices where charging more leaves the merchant with less.
+import ./fees { Rupiah, Terms }
+import ./prices { Prices }
+import ./search { best_paying, lowest_meeting, worst_paying }
+
+// Each permitted price from `first` to `last` leaves less than the cheaper price `peak` does, and
+// `bottom` leaves the least.
+pub data Dip { peak: Rupiah, first: Rupiah, bottom: Rupiah, last: Rupiah }
+
+pub fn Dip.covers(self, price: Int) -> Bool { @first <= price <= @last }
+
+pub spec fn Dip.is_real(self, terms: Terms, prices: Prices) -> Bool {
+  prices.has(@peak)
+    and prices.has(@bottom)
+    and @peak < @first <= @bottom <= @last
+    and every price: Rupiah {
+      if prices.has(price) and @first <= price <= @last {
+        terms.payout(@bottom) <= terms.payout(price) < terms.payout(@peak)
+      }
+    }
+}
+
+// The dips cover each price up to `limit` that a cheaper one beats by more than `ignored_loss`.
+pub spec fn marks_losses(
+  dips: [Dip],
+  terms: Terms,
+  prices: Prices,
+  ignored_loss: Int,
+  limit: Int,
+) -> Bool {
+  every price: Rupiah, cheaper: Rupiah {
+    if prices.has(cheaper)
+        and prices.has(price)
+        and cheaper < price <= limit
+        and terms.payout(cheaper) - terms.payout(price) > ignored_loss {
+      any dip in dips { dip.first <= price <= dip.last }
+    }
+  }
+}
+
+// The dips that lose more than `ignored_loss`, cheapest first.
+pub fn find(terms: Terms, prices: Prices, ignored_loss: Rupiah) -> List<Dip> {
+  claim every dip in result { dip.is_real(terms, prices) }
+  claim marks_losses(result, terms, prices, ignored_loss, prices.last)
+  claim terminates
+
+  var dips = List<Dip>(), rest = prices
+  loop {
+    invariant prices.has(rest.first) and rest.last == prices.last
+    invariant every price: Rupiah {
+      rest.has(price) == (prices.has(price) and price >= rest.first)
+    }
+
+    invariant is_record(terms, prices, rest.first)
+    invariant every dip in dips { dip.is_real(terms, prices) }
+    invariant marks_losses(dips, terms, prices, ignored_loss, rest.first)
+    decreases rest.last - rest.first
+
+    peak = best_paying(terms, steady_start(terms, rest, ignored_loss))
+    if peak == rest.last { return dips }
+
+    dearer = rest.above(peak)
+    recovery = lowest_meeting(terms, dearer, terms.payout(peak))
+    if recovery != dearer.first {
+      losing = if recovery is some(end) { dearer.up_to(end - 1) } else { dearer }
+      bottom = worst_paying(terms, losing)
+      if terms.payout(peak) - terms.payout(bottom) > ignored_loss {
+        dips.push(Dip { peak, first: losing.first, bottom, last: losing.last })
+      }
+    }
+
+    next = recovery else return dips
+    rest = rest.above(next - 1)
+  }
+}
+
+// No cheaper price leaves more than this one.
+spec fn is_record(terms: Terms, prices: Prices, price: Rupiah) -> Bool {
+  every cheaper: Rupiah {
+    if prices.has(cheaper) and cheaper <= price { terms.payout(cheaper) <= terms.payout(price) }
+  }
+}
+
+// Some of the cheapest prices, over which the payout never falls by more than `loss`.
+fn steady_start(terms: Terms, prices: Prices, loss: Rupiah) -> Prices {
+  claim every price: Rupiah {
+    result.has(price) == (prices.has(price) and price <= result.last)
+  }
+
+  claim terms.falls_at_most(prices.first, result.last, loss)
+
+  var end = prices.first
+  while end < prices.last {
+    invariant prices.first <= end <= prices.last and terms.falls_at_most(prices.first, end, loss)
+    decreases prices.last - end
+
+    twice_as_far = min(end + (end - prices.first) + 1, prices.last)
+    fall = terms.max_fall(prices.first, twice_as_far) else break
+    if fall > loss { break }
+    end = twice_as_far
+  }
+
+  prices.up_to(end)
+}

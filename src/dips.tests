@@ -1,0 +1,69 @@
+import ./fees { Band, Fee, Voucher, max_rupiah, no_fee }
+import ./legacy { Legacy }
+import ./samples { Limits, Sample, Tiny, cliff, prices_between, two_tenths }
+
+data Run { peak: Int, first: Int, last: Int, loss: Int }
+
+// Walks every price, and notes each run that leaves less than the best payout so far.
+fn losing_runs(listed: [Int], payouts: [Int]) -> List<Run> {
+  var runs = List<Run>(), best = 0
+  for at, price in listed {
+    loss = payouts[best] - payouts[at]
+    if loss <= 0 {
+      best = at
+      continue
+    }
+
+    if at == best + 1 {
+      runs.push(Run { peak: listed[best], first: price, last: price, loss })
+    }
+
+    edit run = runs[runs.size - 1]
+    run.last = price
+    run.loss = max(run.loss, loss)
+  }
+
+  runs
+}
+
+test "the dips are those found by trying each price in the old routine" (
+  sample: Sample,
+  limits: Limits,
+  threshold: Tiny,
+) {
+  terms = sample.terms()
+  runs = losing_runs(limits.list(), Legacy.payouts(terms, limits.list()))
+  for ignored_loss in [0, 1, Int(threshold)] {
+    found = find(terms, limits.prices(), ignored_loss).map(dip => Run {
+      peak: dip.peak,
+      first: dip.first,
+      last: dip.last,
+      loss: terms.payout(dip.peak) - terms.payout(dip.bottom),
+    })
+
+    expect found == runs.filter(run => run.loss > ignored_loss)
+  }
+}
+
+test "a dearer band loses until the price makes up for it, or until the ceiling" {
+  dip = Dip { peak: 99_999, first: 100_000, bottom: 100_000, last: 103_259 }
+  expect find(cliff, prices_between(1, max_rupiah), 1) == [dip]
+  expect find(cliff, prices_between(1, 101_000), 1) == [Dip { ..dip, last: 101_000 }]
+  expect find(cliff, prices_between(1, 99_999), 1) == []
+}
+
+test "a voucher that drops the buyer into a cheaper band makes a second dip" {
+  terms = Terms {
+    commission: no_fee,
+    shipping: Fee { bands: [Band {}, Band { start: 50_000, flat: 2_000 }] },
+    voucher: Voucher { min_spend: 50_000, flat: 5_000 },
+  }
+
+  found = find(terms, prices_between(1, 90_000, step: 1_000), 0)
+  expect found.map(dip => (Int(dip.first), Int(dip.last))) == [(50_000, 53_000), (55_000, 55_000)]
+}
+
+test "rounding alone makes dips of one rupiah" {
+  expect find(two_tenths, prices_between(1, 30), 0).map(dip => Int(dip.first)) == [11, 21]
+  expect find(two_tenths, prices_between(1, max_rupiah), 1) == []
+}
