@@ -1,5 +1,6 @@
 // What comes off a listing price. The old Python routine decides what a payout is. This module
 // mirrors its arithmetic, so that the search can be proved to miss nothing.
+import json { Json }
 
 // The limit keeps an amount times a percentage well inside an Int.
 pub const max_rupiah = 1_000_000_000_000
@@ -34,6 +35,9 @@ pub data Voucher {
   cap: Rupiah? = none,
   flat: Rupiah = 0,
 }
+
+pub Fee is Json
+pub Voucher is Json
 
 pub const no_fee = Fee { bands: [Band {}] }
 pub const no_voucher = Voucher {}

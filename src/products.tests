@@ -1,0 +1,50 @@
+import ./fees { Band, Fee, Voucher }
+import ./samples { cliff }
+
+const free_shipping = Fee { bands: [Band { percent: 4 }] }
+const five_off = Voucher { flat: 5_000 }
+
+const market = Marketplace {
+  markup_percent: 15,
+  commission: Map.of_pairs([("food", cliff.commission)]),
+  shipping: Map.of_pairs([
+    ("free", free_shipping),
+    ("dear", Fee { bands: [Band { percent: 92 }] }),
+  ]),
+  vouchers: Map.of_pairs([("FIVE", five_off)]),
+}
+
+const header = "name,target,ceiling,category,shipping,voucher\n"
+const kopi = Product { name: "Kopi", target: 85_000, ceiling: 99_000, terms: cliff }
+
+test "a row's names are looked up, and shipping and voucher may be empty" {
+  terms = Terms { ..cliff, shipping: free_shipping, voucher: five_off }
+  expect parse("{header}Kopi,85000,99000,food,,\nKopi,85000,99000,food,free,FIVE\n", market)
+    == [kopi, Product { ..kopi, terms }]
+}
+
+test "a spreadsheet's file is read" {
+  text = "\u{feff}Name;Ceiling;Target;Category;Shipping;Voucher;SKU\r\n"
+    + ";;;;;;\r\nKopi; 99000;85000;food; ;;7\r\n"
+  expect parse(text, market) == [kopi]
+}
+
+test "an amount that isn't plain whole rupiah is refused" {
+  cell = each("85.000", "\"85,000\"", "85000.5", "-1", "", "Rp85000", "1e3", "1000000000001")
+  expect parse("{header}Kopi,{cell},99000,food,,", market) fails BadRow { line: 2, .. }
+  expect parse("{header}Kopi,85000,{cell},food,,", market) fails BadRow { line: 2, .. }
+}
+
+test "a misspelled name never means that there's no fee" {
+  names = each("fod,,", ",,", "food,fre,", "food,,five")
+  expect parse("{header}Kopi,1,2,{names}", market) fails BadRow { line: 2, .. }
+  expect parse(header.replace("voucher", "vouchr"), market) fails BadRow { line: 1, .. }
+}
+
+test "rates that take the whole price are refused" {
+  expect parse("{header}Kopi,1,2,food,dear,", market) fails BadRow { line: 2, .. }
+}
+
+expect parse("{header},1,2,food,,", market) fails BadRow { line: 2, .. }
+expect parse("", market) fails BadRow { line: 1, .. }
+expect parse(header, market) == []
