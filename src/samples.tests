@@ -1,7 +1,9 @@
-// Terms for tests. The generated ones change band within a few hundred rupiah, so that a test can
+// Values for tests. Generated terms change band within a few hundred rupiah, so that a test can
 // try every price.
 import ./fees { Band, Fee, Hundredths, Rounding, Terms, Voucher }
+import ./marketplace { Marketplace }
 import ./prices { Prices }
+import ./products { Product }
 
 pub type Small = Int where 0 <= it <= 300
 pub type Tiny = Int where 0 <= it <= 40
@@ -65,4 +67,15 @@ pub fn Limits.list(self) -> List<Int> {
   List
     .filled_by(@ceiling() + 1, price => price)
     .filter(price => price >= @min_price and price % (@gap + 1) == 0)
+}
+
+pub const market = Marketplace {
+  markup_percent: 15,
+  min_price: 950,
+  price_step: 100,
+  commission: Map(),
+}
+
+pub fn kopi(target: Int, ceiling: Int) -> Product {
+  Product { name: "Kopi", target, ceiling, terms: cliff }
 }

@@ -1,0 +1,87 @@
+// What to tell the merchant about one product. The claims here are the spec's promises.
+import ./dips { Dip }
+import ./fees { Rupiah }
+import ./marketplace { Marketplace }
+import ./prices { Prices }
+import ./products { Product }
+import ./search { best_paying, lowest_meeting }
+
+pub type Advice =
+  | charge(price: Rupiah)
+  | out_of_reach(best: Rupiah, shortfall: Int)
+  | nothing_permitted
+
+spec fn is_permitted(market: Marketplace, product: Product, price: Int) -> Bool {
+  market.min_price <= price <= product.ceiling and price % market.price_step == 0
+}
+
+spec fn will_do(market: Marketplace, product: Product, price: Rupiah) -> Bool {
+  is_permitted(market, product, price) and product.terms.payout(price) >= product.target
+}
+
+fn permitted_prices(market: Marketplace, product: Product) -> Prices? {
+  Prices.between(market.min_price, product.ceiling, market.price_step)
+}
+
+pub fn advise(market: Marketplace, product: Product) -> Advice {
+  claim match result {
+    :charge(price) => will_do(market, product, price) and every lower: Rupiah {
+      if lower < price { not will_do(market, product, lower) }
+    }
+    :out_of_reach(best, shortfall) => shortfall > 0
+      and is_permitted(market, product, best)
+      and product.terms.payout(best) + shortfall == product.target
+      and every price: Rupiah {
+        if is_permitted(market, product, price) {
+          product.terms.payout(price) + shortfall <= product.target
+        }
+      }
+    :nothing_permitted => every price: Rupiah { not is_permitted(market, product, price) }
+  }
+
+  // The merchant is never told to charge a price when a cheaper one would leave as much.
+  claim if result is :charge(price) {
+    every lower: Rupiah {
+      if lower < price and is_permitted(market, product, lower) {
+        product.terms.payout(lower) < product.terms.payout(price)
+      }
+    }
+  }
+
+  permitted = permitted_prices(market, product) else return :nothing_permitted
+  if lowest_meeting(product.terms, permitted, product.target) is some(price) {
+    return :charge(price)
+  }
+
+  best = best_paying(product.terms, permitted)
+  :out_of_reach(best, product.target - product.terms.payout(best))
+}
+
+pub fn dips_to_mark(market: Marketplace, product: Product, ignored_loss: Rupiah) -> List<Dip> {
+  // Each marked price leaves less than the dip's peak, and no less than its bottom.
+  claim every dip in result {
+    is_permitted(market, product, dip.peak)
+      and is_permitted(market, product, dip.bottom)
+      and dip.peak < dip.first <= dip.bottom <= dip.last
+      and every price: Rupiah {
+        if is_permitted(market, product, price) and dip.first <= price <= dip.last {
+          product.terms.payout(dip.bottom)
+            <= product.terms.payout(price)
+            < product.terms.payout(dip.peak)
+        }
+      }
+  }
+
+  // Each price that loses more than `ignored_loss` is marked.
+  claim every price: Rupiah, lower: Rupiah {
+    if is_permitted(market, product, price)
+        and is_permitted(market, product, lower)
+        and lower < price
+        and product.terms.payout(lower) - product.terms.payout(price) > ignored_loss {
+      any dip in result { dip.first <= price <= dip.last }
+    }
+  }
+
+  permitted = permitted_prices(market, product) else return []
+  dips.find(product.terms, permitted, ignored_loss)
+}

@@ -1,0 +1,20 @@
+import ./samples { kopi, market }
+
+test "a ceiling that's just high enough is the price" {
+  expect advise(market, kopi(target: 95_000, ceiling: 103_300)) == :charge(103_300)
+}
+
+test "the shortfall is from the best price, which needn't be the ceiling" {
+  expect advise(market, kopi(target: 95_000, ceiling: 103_299)) == :out_of_reach(103_200, 56)
+  expect advise(market, kopi(target: 95_000, ceiling: 101_000)) == :out_of_reach(99_900, 95)
+}
+
+test "a small target gets the lowest price that can be listed" {
+  expect advise(market, kopi(target: 0, ceiling: 5_000)) == :charge(1_000)
+}
+
+test "a ceiling may permit no price at all" {
+  product = kopi(target: 1, ceiling: each(0, 949, 999))
+  expect advise(market, product) == :nothing_permitted
+  expect dips_to_mark(market, product, 0) == []
+}
