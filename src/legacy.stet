@@ -4,6 +4,7 @@ import ./fees { Hundredths, Rupiah, Terms }
 pub port Legacy {
   // The payout at each of these listing prices, in the same order.
   payouts(terms: Terms, prices: [Int]) readonly -> List<Int>
+    guarded claim result.size == prices.size
 
   suggest_price(
     target: Rupiah,

@@ -1,0 +1,28 @@
+import ./samples { kopi, market }
+
+test "the old price and its payout come from Python" {
+  compared = Comparison(market, kopi(target: 88_000, ceiling: 150_000), 1)
+  expect compared.old_price == 101_200 and compared.old_payout == 93_104
+  expect compared.advice == :charge(92_700)
+  expect Legacy.payouts.calls[0].args.prices == [92_700, 92_600, 99_900, 100_000]
+}
+
+test "there's no advice if the old routine differs by a rupiah at any key price" {
+  var payouts: List<Int> = [88_065, 87_970, 94_905, 92_000]
+  product = kopi(target: 88_000, ceiling: 150_000)
+  Legacy.payouts.answer_next(payouts)
+  expect Comparison(market, product, 1).advice == :charge(92_700)
+
+  payouts[each(0..4)] += each(-1, 1)
+  Legacy.payouts.answer_next(payouts)
+  expect Comparison(market, product, 1) fails Disagreement { .. }
+}
+
+test "a shortfall is confirmed too" {
+  Legacy.payouts.answer_next([47_499])
+  expect Comparison(market, kopi(target: 88_000, ceiling: 50_000), 1) fails Disagreement {
+    price: 50_000,
+    old_payout: 47_499,
+    our_payout: 47_500,
+  }
+}
