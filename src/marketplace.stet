@@ -15,4 +15,7 @@ pub data Marketplace {
   vouchers: Map<Text, Voucher> = Map(),  // by code
 }
 
-pub Marketplace is Json
+Marketplace is Json
+
+// An unknown name is refused, since a misspelled cap or rate would change every price.
+pub fn parse(text: Str) -> Marketplace { json.decode_strict<Marketplace>(text) }

@@ -1,7 +1,5 @@
 fn with_bands(bands: Str) -> Marketplace {
-  json.decode_strict<Marketplace>(
-    `{"markup_percent": 15, "commission": {"food": {"bands": BANDS}}}`.replace("BANDS", bands)
-  )
+  parse(`{"markup_percent": 15, "commission": {"food": {"bands": BANDS}}}`.replace("BANDS", bands))
 }
 
 test "what's left out takes its default" {

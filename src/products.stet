@@ -7,6 +7,10 @@ pub data Product { name: Text, target: Rupiah, ceiling: Rupiah, terms: Terms }
 
 pub data BadRow { line: Int, problem: Text }
 
+pub BadRow is Shown {
+  fn text(self) -> Text { "line {@line}: {@problem}" }
+}
+
 // The amounts are text because a CSV number would take 85.000, Indonesian for 85 thousand, as 85.
 data Row {
   name: Text,

@@ -1,0 +1,99 @@
+// Words the comparisons for the merchant.
+import printf
+import unicode
+import ./comparison { Comparison }
+import ./dips { Dip }
+
+// Indonesia marks thousands with a point, as in Rp1.250.
+fn grouped(number: Int) -> Text { number.with_commas().replace(",", ".") }
+
+fn rupiah(amount: Int) -> Text {
+  if amount < 0 { "-Rp{grouped(-amount)}" } else { "Rp{grouped(amount)}" }
+}
+
+fn against_target(payout: Int, target: Int) -> Text {
+  if payout == target { return "on target" }
+  "{rupiah((payout - target).abs())} {if payout < target { "short" } else { "over" }}"
+}
+
+fn against_old_price(price: Int, old_price: Int) -> Text {
+  if price == old_price { return "same price" }
+  "charge {rupiah((price - old_price).abs())} {if price < old_price { "less" } else { "more" }}"
+}
+
+fn price_row(
+  compared: Comparison,
+  label: Str,
+  price: Int,
+  payout: Int,
+  notes: [Text],
+) -> List<Text> {
+  remarks = [against_target(payout, compared.product.target)] + notes
+  ["  {label}", rupiah(price), "leaves", rupiah(payout), remarks.join("; ")]
+}
+
+fn price_table(compared: Comparison) -> Text {
+  var warnings = List<Text>()
+  if compared.old_price > compared.product.ceiling { warnings.push("above the ceiling") }
+  if compared.dips.any(dip => dip.covers(compared.old_price)) { warnings.push("in a dip") }
+
+  var rows: List<List<Text>> = [
+    price_row(compared, "Old price", compared.old_price, compared.old_payout, warnings),
+  ]
+  if compared.advice is :charge(price) {
+    change = against_old_price(price, compared.old_price)
+    rows.push(price_row(compared, "New price", price, compared.product.terms.payout(price), [
+      change,
+    ]))
+  }
+
+  unicode.format_table(rows, [:left, :right, :left, :right])
+}
+
+fn shortfall_line(compared: Comparison) -> Text {
+  match compared.advice {
+    :charge(_) => ""
+    :out_of_reach(best, shortfall) => "  No price: {rupiah(shortfall)} short. "
+      + "The most you can keep within the ceiling is {rupiah(compared.product.terms.payout(best))}.\n"
+    :nothing_permitted => "  No price: {rupiah(compared.product.target)} short. "
+      + "The ceiling is below the lowest price that can be listed.\n"
+  }
+}
+
+fn dip_line(compared: Comparison, dip: Dip) -> Text {
+  loss = rupiah(compared.product.terms.payout(dip.peak) - compared.product.terms.payout(dip.bottom))
+  effect = if dip.first == dip.last {
+    "{rupiah(dip.first)} leaves {loss}"
+  } else {
+    "{rupiah(dip.first)} to {rupiah(dip.last)} leaves up to {loss}"
+  }
+
+  "  ! Dip: charging {effect} less than charging {rupiah(dip.peak)}\n"
+}
+
+fn section(compared: Comparison) -> Text {
+  name = printf.replace_control_chars(compared.product.name)
+  "{name}: target {rupiah(compared.product.target)}, ceiling {rupiah(compared.product.ceiling)}\n"
+    + price_table(compared)
+    + shortfall_line(compared)
+    + compared.dips.map(dip => dip_line(compared, dip)).join("")
+}
+
+fn summary(comparisons: [Comparison], ignored_loss: Int) -> Text {
+  priced = comparisons.count(compared => compared.advice is :charge(_))
+  missed = comparisons.count(compared => compared.old_payout < compared.product.target)
+  var text = "Products priced: {grouped(priced)} of {grouped(comparisons.size)}. "
+    + "Old prices that fall short: {grouped(missed)}.\n"
+  if ignored_loss > 0 {
+    text.add("Dips of only {rupiah(ignored_loss)} are left out. --all-dips lists them.\n")
+  }
+
+  text
+}
+
+pub fn write(comparisons: [Comparison], ignored_loss: Int) -> Text {
+  sections = comparisons.map(compared => section(compared))
+  (sections + [summary(comparisons, ignored_loss)]).join("\n")
+}
+
+expect rupiah(0) == "Rp0" and rupiah(1_234_567) == "Rp1.234.567" and rupiah(-1_250) == "-Rp1.250"
