@@ -1,0 +1,42 @@
+#!/bin/sh
+# Runs the built program on a large catalog at the highest ceiling, and checks its exit codes.
+set -e
+
+expect_exit() {
+  expected=$1
+  shift
+  code=0
+  "$PROGRAM" "$@" 2> err || code=$?
+  [ "$code" = "$expected" ] || { echo "$*: exited with $code: $(cat err)" >&2; exit 1; }
+}
+
+cat > market.json <<'END'
+{
+  "markup_percent": 15,
+  "commission": {
+    "usual": { "bands": [{ "percent": 5 }, { "start": 100000, "percent": 8.13 }] },
+    "steep": { "bands": [{ "percent": 50 }] }
+  },
+  "shipping": {
+    "usual": { "rounding": "up", "bands": [{ "percent": 4 }] },
+    "steep": { "bands": [{ "percent": 49.99 }] }
+  },
+  "vouchers": { "usual": { "min_spend": 500000, "percent": 10 }, "steep": { "percent": 99.99 } }
+}
+END
+
+{
+  echo name,target,ceiling,category,shipping,voucher
+  seq 10000 | sed 's/.*/Product &,&000,1000000000000,usual,usual,usual/'
+  echo Barely rising,1000,1000000000000,steep,steep,steep
+  echo Out of reach,1000000000000,1000000000000,steep,steep,steep
+} > products.csv
+
+expect_exit 0 market.json products.csv > out
+grep -qF 'Products priced: 10.001 of 10.002.' out
+
+expect_exit 2 market.json missing.csv
+grep -qF 'missing.csv: no such file' err
+
+expect_exit 2 market.json
+expect_exit 3 market.json products.csv > /dev/full
