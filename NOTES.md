@@ -12,3 +12,11 @@
 4. I get no price only when no permitted price meets my target, and then I'm told exactly how far short the best one falls.
 5. Every price in a marked range leaves me less than a cheaper price does, and every price that loses me more than Rp1 in that way is in a marked range.
 6. Every payout that I'm shown is the old routine's own figure.
+
+## Other rules
+- The old price is the target plus the markup, raised to the next price that the marketplace can list. It ignores the ceiling, and is shown for comparison even when no price is suggested.
+- If the ceiling permits no price at all, the shortfall is the whole target.
+- A voucher is taken to be used whenever the price qualifies, and is never worth more than the price. Flat fees are still charged, so a payout can be negative.
+- Dips are marked from the lowest permitted price to the ceiling, whatever the target. One that goes on past the ceiling is cut off there.
+- One bad row stops the whole report. A row is bad if it has no name, names a category, program or voucher that the marketplace lacks, or has top commission and shipping rates that add up to 100% or more.
+- An unknown name in the marketplace's file is refused. Extra columns and blank rows in the products' file are ignored.

@@ -1,3 +1,55 @@
 # What the Merchant Keeps
 
-Finds the lowest listing price that leaves a merchant the amount wanted.
+Finds the lowest listing price that leaves a merchant the amount wanted, after commission, vouchers and shipping contributions. It sets that beside the price from the marketplace's old markup shortcut, and marks the *dips*: ranges where charging more leaves less.
+
+Building needs Python 3.11 or later and a C compiler. Keep the folder tmp/keeps.foreign beside the program.
+
+    stet build -o tmp/keeps
+    tmp/keeps sample/marketplace.json sample/products.csv
+
+Two of the sample's four products:
+
+    Kemeja batik: target Rp88.000, ceiling Rp125.000
+      Old price  Rp101.200  leaves  Rp87.806  Rp194 short; in a dip
+      New price   Rp98.100  leaves  Rp88.021  Rp21 over; charge Rp3.100 less
+      ! Dip: charging Rp30.000 to Rp31.200 leaves up to Rp1.105 less than charging Rp29.900
+      ! Dip: charging Rp100.000 to Rp103.300 leaves up to Rp2.909 less than charging Rp99.900
+
+    Kopi Gayo 1 kg: target Rp140.000, ceiling Rp160.000
+      Old price  Rp161.000  leaves  Rp131.696  Rp8.304 short; above the ceiling
+      No price: Rp3.717 short. The most you can keep within the ceiling is Rp136.283.
+      ! Dip: charging Rp30.000 to Rp31.200 leaves up to Rp1.104 less than charging Rp29.900
+      ! Dip: charging Rp150.000 to Rp160.000 leaves up to Rp13.671 less than charging Rp149.900
+
+Rounding alone can make thousands of dips of Rp1, which only `--all-dips` lists. That takes about a second for each ten million permitted prices. Without it, 10,000 products take about a second, whatever their ceilings.
+
+The exit code is 0 for a report, even if a target is out of reach, 1 if the old routine disagrees with the search, 2 for bad input, and 3 if the report couldn't be written.
+
+## The two files
+Amounts are whole rupiah in plain digits (`85000`, not `85.000`), up to a trillion. Percentages have up to two decimal places.
+
+**The marketplace** is JSON, as in [the sample](sample/marketplace.json), whose rates are made up.
+
+| Name | Meaning |
+|-|-|
+| `markup_percent` | What the old shortcut adds to a target. |
+| `min_price`, `price_step` | A permitted price is a multiple of the step, from the minimum to the product's ceiling. Each is 1 if left out. |
+| `commission` | A fee for each category. |
+| `shipping` | A fee for each shipping program, if there are any. |
+| `vouchers` | A discount for each code, if there are any. From a listing price of `min_spend`, the merchant gives `percent` off, rounded down and limited to `cap`, plus `flat`. |
+
+A fee is charged on what the buyer pays after the voucher. Its `bands` rise by their `start`, from 0. The band that the amount falls in takes `percent` of all of it, limited to `cap`, plus `flat`. The fee's `rounding` is `down`, `up` or the default, `nearest`, where a half goes up. In a band or a voucher, a missing `cap` means no cap, and any other missing number is 0.
+
+**The products** are CSV, with commas or semicolons, as in [the sample](sample/products.csv). The columns are `name`, `target`, `ceiling`, `category`, `shipping` and `voucher`. Cells in the last two may be empty.
+
+## How sure it is
+The older Python module, [legacy/seller_pricing.py](legacy/seller_pricing.py), still defines a payout and gives the old price. The search works on a copy of its payout arithmetic, in src/fees.stet.
+
+**Proved,** of that copy, for all fees and products (src/advice.stet):
+- A suggested price is permitted and meets the target, and no lower permitted price does.
+- No price is suggested only when no permitted price meets the target. If any price is permitted, the shortfall is exactly what the best one lacks.
+- Each permitted price in a dip leaves less than the cheaper price named with it. Each permitted price that leaves over Rp1 less than a cheaper one is in a dip. With `--all-dips`, so is each that leaves Rp1 less.
+
+**Checked on every run:** the Python routine works out each payout that the report uses, and the one at the permitted price just under each suggestion. If it differs from the copy by a rupiah, there's no report.
+
+**Only tested:** that the copy and the Python agree at all other prices, which "no lower price" and the rest rely on. The tests put every permitted price through the Python, for the sample and for generated fees. The Python module itself, reading the files and printing the report are also only tested.
