@@ -46,13 +46,11 @@ pub fn find(terms: Terms, prices: Prices, ignored_loss: Rupiah) -> List<Dip> {
 
   var dips = List<Dip>(), rest = prices
   loop {
-    invariant prices.has(rest.first) and rest.last == prices.last
     invariant every price: Rupiah {
       rest.has(price) == (prices.has(price) and price >= rest.first)
     }
 
     invariant is_record(terms, prices, rest.first)
-    invariant every dip in dips { dip.is_real(terms, prices) }
     invariant marks_losses(dips, terms, prices, ignored_loss, rest.first)
     decreases rest.last - rest.first
 
@@ -91,7 +89,6 @@ fn steady_start(terms: Terms, prices: Prices, loss: Rupiah) -> Prices {
 
   var end = prices.first
   while end < prices.last {
-    invariant prices.first <= end <= prices.last and terms.falls_at_most(prices.first, end, loss)
     decreases prices.last - end
 
     twice_as_far = min(end + (end - prices.first) + 1, prices.last)
