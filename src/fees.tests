@@ -28,6 +28,60 @@ test "the payout is the old routine's for amounts of any size" (
   expect prices.map(listed => terms.payout(listed)) == Legacy.payouts(terms, prices)
 }
 
+fn expect_agreement(terms: Terms, prices: [Int]) {
+  old_payouts = Legacy.payouts(terms, prices)
+  for at, price in prices {
+    expect (price, terms.payout(price)) == (price, old_payouts[at])
+  }
+}
+
+// Prices from 0 to the largest amount, each about one part in `parts` above the one before.
+// Generated numbers lean toward the ends of their range, and would leave out the millions between.
+fn ladder(parts: Int) -> List<Int> {
+  var prices = List<Int>(), price = 0
+  while price < max_rupiah {
+    prices.push(price)
+    price += price / parts + 1
+  }
+
+  prices + [max_rupiah]
+}
+
+// The prices on both sides of where the voucher starts, and of where the buyer reaches each band.
+fn edges(terms: Terms) -> List<Int> {
+  voucher = terms.voucher
+  var starts: List<Int> = [voucher.min_spend]
+  for band in terms.commission.bands + terms.shipping.bands {
+    var low: Int = voucher.min_spend, high = max_rupiah
+    while low < high {
+      middle = (low + high) / 2
+      if voucher.paid(middle) < band.start { low = middle + 1 } else { high = middle }
+    }
+
+    starts.extend([band.start, low])
+  }
+
+  starts.flat_map(start => [start - 1, start, start + 1]).filter(price => 0 <= price <= max_rupiah)
+}
+
+test "the payout is the old routine's at prices 0.1% apart, when everything is deducted" {
+  rounding = each(Rounding.all)
+  terms = Terms {
+    commission: Fee { bands: [Band { percent: 6.25, flat: 1_250 }], rounding },
+    shipping: Fee { bands: [Band { percent: 4.07, flat: 500 }], rounding },
+    voucher: each(no_voucher, Voucher { percent: 12.5, flat: 20 }),
+  }
+
+  expect_agreement(terms, ladder(1_000))
+}
+
+test "the payout is the old routine's for bands, caps and vouchers of every size" (sample: Sample) {
+  for digits in 0..=9 {
+    terms = sample.terms(scale: 10.pow(digits))
+    expect_agreement(terms, ladder(4) + edges(terms))
+  }
+}
+
 test "the old shortcut is reached with its arguments in order" {
   expect Legacy.suggest_price(10_001, 15, price_step: 100, min_price: 950) == 11_600
 }

@@ -1,6 +1,6 @@
 // Values for tests. Generated terms change band within a few hundred rupiah, so that a test can
 // try every price.
-import ./fees { Band, Fee, Hundredths, Rounding, Terms, Voucher }
+import ./fees { Band, Fee, Hundredths, Rounding, Terms, Voucher, max_rupiah }
 import ./marketplace { Marketplace }
 import ./prices { Prices }
 import ./products { Product }
@@ -16,29 +16,31 @@ pub data SampleFee { first: Charge, later: List<(Small, Charge)>, rounding: Roun
 pub data Sample { commission: SampleFee, shipping: SampleFee, min_spend: Small, discount: Charge }
 
 // The band's rate is less than `limit`, in hundredths of a percent.
-fn Charge.band(self, start: Int, limit: Int) -> Band {
+fn Charge.band(self, start: Int, limit: Int, scale: Int) -> Band {
   percent = Hundredths.units((Int(@rate.percents) * 100 + @rate.hundredths) % limit)
-  Band { start, percent, cap: @cap, flat: @flat }
+  Band { start: start * scale, percent, cap: @cap.map(cap => cap * scale), flat: @flat * scale }
 }
 
-fn SampleFee.fee(self, limit: Int) -> Fee {
-  var bands: List<Band> = [@first.band(0, limit)], start = 0
+fn SampleFee.fee(self, limit: Int, scale: Int) -> Fee {
+  var bands: List<Band> = [@first.band(0, limit, scale)], start = 0
   for (gap, charge) in @later {
     start += gap + 1
-    bands.push(charge.band(start, limit))
+    if start * scale > max_rupiah { break }  // No price could reach this band.
+    bands.push(charge.band(start, limit, scale))
   }
 
   Fee { bands, rounding: @rounding }
 }
 
-pub fn Sample.terms(self) -> Terms {
-  commission = @commission.fee(10_000)
+// Each amount of rupiah is multiplied by `scale`, which can be up to a billion.
+pub fn Sample.terms(self, scale: Int = 1) -> Terms {
+  commission = @commission.fee(10_000, scale)
   top_rate = commission.bands.map(band => band.percent.units).max() else panic("a fee has a band")
-  off = @discount.band(0, 10_001)
+  off = @discount.band(@min_spend, 10_001, scale)
   Terms {
     commission,
-    shipping: @shipping.fee(10_000 - top_rate),
-    voucher: Voucher { min_spend: @min_spend, percent: off.percent, cap: off.cap, flat: off.flat },
+    shipping: @shipping.fee(10_000 - top_rate, scale),
+    voucher: Voucher { min_spend: off.start, percent: off.percent, cap: off.cap, flat: off.flat },
   }
 }
 
