@@ -18,5 +18,5 @@
 - If the ceiling permits no price at all, the shortfall is the whole target.
 - A voucher is taken to be used whenever the price qualifies, and is never worth more than the price. Flat fees are still charged, so a payout can be negative.
 - Dips are marked from the lowest permitted price to the ceiling, whatever the target. One that goes on past the ceiling is cut off there.
-- One bad row stops the whole report. A row is bad if it has no name, names a category, program or voucher that the marketplace lacks, or has top commission and shipping rates that add up to 100% or more.
-- An unknown name in the marketplace's file is refused. Extra columns and blank rows in the products' file are ignored.
+- One bad row stops the whole report. A row is bad if it has more or fewer cells than the header, has no name, names a category, program or voucher that the marketplace lacks, or has top commission and shipping rates that add up to 100% or more.
+- An unknown name in the marketplace's file is refused. Extra columns and blank rows in the products' file are ignored, but a header that repeats one of the six columns is refused.

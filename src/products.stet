@@ -12,16 +12,55 @@ pub BadRow is Shown {
 }
 
 // The amounts are text because a CSV number would take 85.000, Indonesian for 85 thousand, as 85.
-data Row {
-  name: Text,
-  target: Text,
-  ceiling: Text,
-  category: Text,
-  shipping: Text?,
-  voucher: Text?,
+data Row { name: Str, target: Str, ceiling: Str, category: Str, shipping: Str, voucher: Str }
+
+// How many cells each row has, and which of them holds each part of a Row.
+data Header {
+  width: Int,
+  name: Int,
+  target: Int,
+  ceiling: Int,
+  category: Int,
+  shipping: Int,
+  voucher: Int,
 }
 
-Row is csv.Csv
+fn find_column(names: [Text], column: Str, line: Int) -> Int {
+  if names.count(name => name == column) > 1 {
+    fail BadRow { line, problem: "the header has more than one column \"{column}\"" }
+  }
+
+  names.find_where(name => name == column)
+    else fail BadRow { line, problem: "the header has no column \"{column}\"" }
+}
+
+fn Header.new(cells: [Text], line: Int) -> Header {
+  names = cells.map(cell => cell.trim().lower_ascii())
+  Header {
+    width: names.size,
+    name: find_column(names, "name", line),
+    target: find_column(names, "target", line),
+    ceiling: find_column(names, "ceiling", line),
+    category: find_column(names, "category", line),
+    shipping: find_column(names, "shipping", line),
+    voucher: find_column(names, "voucher", line),
+  }
+}
+
+fn Header.row(self, cells: [Text], line: Int) -> Row {
+  if cells.size != @width {
+    fail BadRow { line, problem: "the row has a different number of cells than the header" }
+  }
+
+  Row {
+    name: cells[@name].trim(),
+    target: cells[@target].trim(),
+    ceiling: cells[@ceiling].trim(),
+    category: cells[@category].trim(),
+    shipping: cells[@shipping].trim(),
+    voucher: cells[@voucher].trim(),
+  }
+}
 
 fn amount(cell: Str, column: Str, line: Int) -> Rupiah {
   if cell.parse_digits(10) is some(number) and Rupiah.of(number) is some(rupiah) { return rupiah }
@@ -41,13 +80,13 @@ fn Row.product(self, market: Marketplace, line: Int) -> Product {
   ceiling = amount(@ceiling, "ceiling", line)
   commission = look_up(market.commission, @category, "category", line)
   shipping = match @shipping {
-    some(program) => look_up(market.shipping, program, "shipping program", line)
-    none => no_fee
+    "" => no_fee
+    else => look_up(market.shipping, @shipping, "shipping program", line)
   }
 
   voucher = match @voucher {
-    some(code) => look_up(market.vouchers, code, "voucher", line)
-    none => no_voucher
+    "" => no_voucher
+    else => look_up(market.vouchers, @voucher, "voucher", line)
   }
 
   if not rates_leave_a_share(commission, shipping) {
@@ -57,21 +96,27 @@ fn Row.product(self, market: Marketplace, line: Int) -> Product {
   Product { name: @name, target, ceiling, terms: Terms { commission, shipping, voucher } }
 }
 
-pub fn parse(text: Str, market: Marketplace) -> List<Product> {
-  // An Indonesian spreadsheet saves its CSV with semicolons.
-  var reader = csv.named_reader(text, csv.guess_separator(text))
-  reader.rename_columns(name => name.trim().lower_ascii())
-  for column in csv.column_names<Row>() {
-    if not reader.names.has(column) {
-      fail BadRow { line: 1, problem: "the header has no column \"{column}\"" }
-    }
+// Moves to the next row that isn't blank, if there is one.
+fn next_filled(edit reader: csv.Reader) -> Bool {
+  while reader.next() {
+    if not reader.row.all(cell => cell.is_blank()) { return true }
   }
 
+  false
+}
+
+pub fn parse(text: Str, market: Marketplace) -> List<Product> {
+  // An Indonesian spreadsheet saves its CSV with semicolons. Lines of spaces mislead the guess.
+  separator = csv.guess_separator(text.lines().filter(line => not line.is_blank()).join("\n"))
+
+  // `csv.named_reader` would refuse a short blank row, and two extra columns that share a name.
+  var reader = csv.reader(text, separator)
+  if not next_filled(edit reader) { fail BadRow { line: 1, problem: "there's no header" } }
+  header = Header(reader.row, reader.line)
+
   var products = List<Product>()
-  while reader.next() {
-    if reader.row.all(cell => cell.is_blank()) { continue }
-    row = reader.decode<Row>(csv.RecordOptions { trim_cells: true })
-    products.push(row.product(market, reader.line))
+  while next_filled(edit reader) {
+    products.push(header.row(reader.row, reader.line).product(market, reader.line))
   }
 
   products

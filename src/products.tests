@@ -29,6 +29,31 @@ test "a spreadsheet's file is read" {
   expect parse(text, market) == [kopi]
 }
 
+test "a blank row is ignored, wherever it is and however many cells it has" {
+  var lines: List<Text> = [header.trim(), "Kopi,85000,99000,food,,", "Kopi,85000,99000,food,,"]
+  lines.insert(each(0..=3), each("", "  ", ",,", ",,,,,", " , ,,,,,,"))
+  expect parse(lines.join("\n").replace(",", each(",", ";")), market) == [kopi, kopi]
+}
+
+test "lines of spaces don't hide the semicolons" {
+  text = "  \n \n \n{header}  \n \nKopi,85000,99000,food,,\n \n"
+  expect parse(text.replace(",", ";"), market) == [kopi]
+}
+
+test "extra columns are ignored, even if they share a name" {
+  expect parse("note,{header.trim()},Note,,\na,Kopi,85000,99000,food,,,b,,", market) == [kopi]
+}
+
+test "a column that's needed can't be given twice" {
+  twice = each("name", "Target", "ceiling", "category", " shipping", "voucher")
+  expect parse("\n{header.trim()},{twice}\n", market) fails BadRow { line: 2, .. }
+}
+
+test "a row with a cell too few or too many is refused, since a fee could be lost" {
+  names = each("food", "food,free", "food,,,FIVE", "food,,,")
+  expect parse("{header}\nKopi,1,2,{names}", market) fails BadRow { line: 3, .. }
+}
+
 test "an amount that isn't plain whole rupiah is refused" {
   cell = each("85.000", "\"85,000\"", "85000.5", "-1", "", "Rp85000", "1e3", "1000000000001")
   expect parse("{header}Kopi,{cell},99000,food,,", market) fails BadRow { line: 2, .. }
