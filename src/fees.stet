@@ -1,5 +1,7 @@
 // What comes off a listing price. The old Python routine decides what a payout is. This module
 // mirrors its arithmetic, so that the search can be proved to miss nothing.
+part fee_rules
+
 import json { Json }
 
 // The limit keeps an amount times a percentage well inside an Int.
