@@ -61,7 +61,9 @@ pub fn dips_to_mark(market: Marketplace, product: Product, ignored_loss: Rupiah)
   // Each marked price leaves less than the dip's peak, and no less than its bottom.
   claim every dip in result {
     is_permitted(market, product, dip.peak)
+      and is_permitted(market, product, dip.first)
       and is_permitted(market, product, dip.bottom)
+      and is_permitted(market, product, dip.last)
       and dip.peak < dip.first <= dip.bottom <= dip.last
       and every price: Rupiah {
         if is_permitted(market, product, price) and dip.first <= price <= dip.last {
@@ -70,6 +72,11 @@ pub fn dips_to_mark(market: Marketplace, product: Product, ignored_loss: Rupiah)
             < product.terms.payout(dip.peak)
         }
       }
+  }
+
+  // Smaller dips are left out, as the report says.
+  claim every dip in result {
+    product.terms.payout(dip.peak) - product.terms.payout(dip.bottom) > ignored_loss
   }
 
   // Each price that loses more than `ignored_loss` is marked.

@@ -11,7 +11,9 @@ pub fn Dip.covers(self, price: Int) -> Bool { @first <= price <= @last }
 
 pub spec fn Dip.is_real(self, terms: Terms, prices: Prices) -> Bool {
   prices.has(@peak)
+    and prices.has(@first)
     and prices.has(@bottom)
+    and prices.has(@last)
     and @peak < @first <= @bottom <= @last
     and every price: Rupiah {
       if prices.has(price) and @first <= price <= @last {
@@ -41,6 +43,10 @@ pub spec fn marks_losses(
 // The dips that lose more than `ignored_loss`, cheapest first.
 pub fn find(terms: Terms, prices: Prices, ignored_loss: Rupiah) -> List<Dip> {
   claim every dip in result { dip.is_real(terms, prices) }
+  claim every dip in result {
+    terms.payout(dip.peak) - terms.payout(dip.bottom) > ignored_loss
+  }
+
   claim marks_losses(result, terms, prices, ignored_loss, prices.last)
   claim terminates
 

@@ -73,6 +73,25 @@ test "--all-dips lists what rounding loses" {
     """
 }
 
+test "an old price is warned of from a dip's first price to its last, and not beside it" {
+  // The dip is from Rp100.000 to Rp103.300.
+  (target, old_price, remarks) = each(
+    (86_869, "Rp99.900", "Rp2.790 over"),
+    (86_956, "Rp100.000", "Rp206 short; in a dip"),
+    (89_826, "Rp103.300", "Rp172 short; in a dip"),
+    (89_913, "Rp103.400", "Rp171 short"),
+  )
+
+  expect keeps(sample_market, "Batik,{target},125000,fashion,gratis-ongkir,") == 0
+  line = Stdout.out.lines()[1]
+  expect line.contains(" {old_price}  leaves") and line.ends_with("  {remarks}")
+}
+
+test "an old price that's just at the ceiling isn't above it" {
+  expect keeps(two_tenths, "Jarum,8,10,a,b,") == 0
+  expect Stdout.out.lines()[1] == "  Old price  Rp10  leaves  Rp8  on target"
+}
+
 test "a name can't add lines to the report" {
   expect keeps(two_tenths, "\"a\nb\x1b\",8,20,a,,") == 0
   expect Stdout.out.starts_with("a\u{fffd}b\u{fffd}: target")

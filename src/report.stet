@@ -32,11 +32,21 @@ fn price_row(
   ["  {label}", rupiah(price), "leaves", rupiah(payout), remarks.join("; ")]
 }
 
-fn price_table(compared: Comparison) -> Text {
+fn old_price_warnings(compared: Comparison) -> List<Text> {
+  claim result.has("above the ceiling") == (compared.old_price > compared.product.ceiling)
+
+  // Both ends count. A round price is often a band's start, where a dip begins.
+  claim result.has("in a dip")
+    == any dip in compared.dips { dip.first <= compared.old_price <= dip.last }
+
   var warnings = List<Text>()
   if compared.old_price > compared.product.ceiling { warnings.push("above the ceiling") }
   if compared.dips.any(dip => dip.covers(compared.old_price)) { warnings.push("in a dip") }
+  warnings
+}
 
+fn price_table(compared: Comparison) -> Text {
+  warnings = old_price_warnings(compared)
   var rows: List<List<Text>> = [
     price_row(compared, "Old price", compared.old_price, compared.old_payout, warnings),
   ]
