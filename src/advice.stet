@@ -11,7 +11,7 @@ pub type Advice =
   | out_of_reach(best: Rupiah, shortfall: Int)
   | nothing_permitted
 
-spec fn is_permitted(market: Marketplace, product: Product, price: Int) -> Bool {
+pub spec fn is_permitted(market: Marketplace, product: Product, price: Int) -> Bool {
   market.min_price <= price <= product.ceiling and price % market.price_step == 0
 }
 

@@ -1,6 +1,6 @@
 // Sets the old shortcut's price beside the new advice. The old Python routine has the last word on
 // payouts, so a Comparison is made only if it agrees at each price that the advice rests on.
-import ./advice { Advice, advise, dips_to_mark }
+import ./advice { Advice, advise, dips_to_mark, is_permitted }
 import ./dips { Dip }
 import ./fees { Rupiah, Terms }
 import ./legacy { Legacy }
@@ -17,7 +17,52 @@ pub type Comparison {
 
 pub data Disagreement { price: Rupiah, old_payout: Int, our_payout: Int }
 
+// The prices whose payouts the report may work out for itself.
+pub spec fn Comparison.shows_payout_at(self, price: Rupiah) -> Bool {
+  (@advice is :charge(advised) | :out_of_reach(advised, _) and price == advised)
+    or any dip in @dips { price == dip.peak or price == dip.bottom }
+}
+
+// This is the highest permitted price that's under the suggested one.
+spec fn is_just_under(market: Marketplace, product: Product, advised: Advice, price: Int) -> Bool {
+  advised is :charge(suggested)
+    and price + market.price_step == suggested
+    and is_permitted(market, product, price)
+}
+
 pub fn Comparison.new(market: Marketplace, product: Product, ignored_loss: Rupiah) -> Comparison {
+  claim if succeeds {
+    result.product == product
+      and result.advice == advise(market, product)
+      and result.dips == dips_to_mark(market, product, ignored_loss)
+  }
+
+  // The old routine has confirmed each payout that's shown, and the one just under a suggestion.
+  claim if succeeds {
+    any confirm(terms, prices) returned _ {
+      terms == product.terms and every price: Rupiah {
+        if result.shows_payout_at(price) or is_just_under(market, product, result.advice, price) {
+          prices.has(price)
+        }
+      }
+    }
+  }
+
+  // The old price and its payout are the old module's own.
+  claim if succeeds {
+    any Legacy.suggest_price(target, markup, step, minimum) returned price {
+      (target, markup) == (product.target, market.markup_percent)
+        and (step, minimum) == (market.price_step, market.min_price)
+        and price == result.old_price
+    }
+  }
+
+  claim if succeeds {
+    any Legacy.payouts(terms, prices) returned payouts {
+      terms == product.terms and prices == [result.old_price] and payouts == [result.old_payout]
+    }
+  }
+
   advised = advise(market, product)
   marked = dips_to_mark(market, product, ignored_loss)
   confirm(product.terms, key_prices(market, advised, marked))
@@ -31,6 +76,10 @@ pub fn Comparison.new(market: Marketplace, product: Product, ignored_loss: Rupia
 // Each price whose payout the report uses, and the permitted price just under the suggested one.
 fn key_prices(market: Marketplace, advised: Advice, marked: [Dip]) -> List<Rupiah> {
   claim if advised is :charge(price) | :out_of_reach(price, _) { result.has(price) }
+  claim if advised is :charge(price) and price - market.price_step >= market.min_price {
+    result.has(price - market.price_step)
+  }
+
   claim every dip in marked { result.has(dip.peak) and result.has(dip.bottom) }
 
   var prices = List<Rupiah>()
@@ -48,6 +97,22 @@ fn key_prices(market: Marketplace, advised: Advice, marked: [Dip]) -> List<Rupia
 }
 
 fn confirm(terms: Terms, prices: [Rupiah]) {
+  // It returns only if the old routine was asked about these very prices, and agreed at each.
+  claim if succeeds {
+    any Legacy.payouts(asked_terms, asked) returned payouts {
+      asked_terms == terms
+        and asked.size == prices.size
+        and every at, price in prices { asked[at] == price and payouts[at] == terms.payout(price) }
+    }
+  }
+
+  // It never refuses figures that agree.
+  claim if fails {
+    any Legacy.payouts(_, _) returned payouts {
+      any at, price in prices { payouts.get(at) != terms.payout(price) }
+    }
+  }
+
   old_payouts = Legacy.payouts(terms, prices.map(price => Int(price)))
   for at, price in prices {
     our_payout = terms.payout(price)

@@ -1,3 +1,4 @@
+import ./marketplace { Marketplace }
 import ./samples { kopi, market }
 
 test "the old price and its payout come from Python" {
@@ -16,6 +17,21 @@ test "there's no advice if the old routine differs by a rupiah at any key price"
   payouts[each(0..4)] += each(-1, 1)
   Legacy.payouts.answer_next(payouts)
   expect Comparison(market, product, 1) fails Disagreement { .. }
+}
+
+test "the price just under a suggestion is confirmed, even if it's the minimum" {
+  from_1_000 = Marketplace { ..market, min_price: 1_000 }
+  Legacy.payouts.answer_next([1_045, 1_000])
+  expect Comparison(from_1_000, kopi(target: 1_000, ceiling: 5_000), 1) fails Disagreement {
+    price: 1_000,
+    old_payout: 1_000,
+    our_payout: 950,
+  }
+}
+
+test "no price under the minimum is asked about" {
+  expect Comparison(market, kopi(target: 1, ceiling: 5_000), 1).advice == :charge(1_000)
+  expect Legacy.payouts.calls[0].args.prices == [1_000]
 }
 
 test "a shortfall is confirmed too" {
