@@ -3,6 +3,7 @@ import printf
 import unicode
 import ./comparison { Comparison }
 import ./dips { Dip }
+import ./fees { Terms }
 
 // Indonesia marks thousands with a point, as in Rp1.250.
 fn grouped(number: Int) -> Text { number.with_commas().replace(",", ".") }
@@ -82,6 +83,11 @@ fn dip_line(compared: Comparison, dip: Dip) -> Text {
 }
 
 fn section(compared: Comparison) -> Text {
+  // The copy is asked only for payouts that the old routine has confirmed.
+  claim before Terms.payout(terms, price) {
+    terms == compared.product.terms and compared.shows_payout_at(price)
+  }
+
   name = printf.replace_control_chars(compared.product.name)
   "{name}: target {rupiah(compared.product.target)}, ceiling {rupiah(compared.product.ceiling)}\n"
     + price_table(compared)
