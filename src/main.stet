@@ -2,6 +2,7 @@
 import cli
 import io
 import system
+import ./advice { advise, dips_to_mark }
 import ./comparison { Comparison }
 import ./fees { Rupiah, rounding_loss }
 import ./marketplace { Marketplace }
@@ -34,7 +35,21 @@ fn read_products(file: cli.File, market: Marketplace) -> List<Product> {
   products.parse(text, market) catch e { fail Failure.bad_input("{file}: {e}") }
 }
 
+// `compared` has this product's proved advice, and its dips that lose more than `ignored_loss`.
+spec fn is_about(
+  compared: Comparison,
+  market: Marketplace,
+  product: Product,
+  ignored_loss: Rupiah,
+) -> Bool {
+  compared.product == product
+    and compared.advice == advise(market, product)
+    and compared.dips == dips_to_mark(market, product, ignored_loss)
+}
+
 fn compare(market: Marketplace, product: Product, ignored_loss: Rupiah) -> Comparison {
+  claim if succeeds { is_about(result, market, product, ignored_loss) }
+
   Comparison(market, product, ignored_loss) catch e {
     fail Failure.not_confirmed(
       "{product.name}: at a price of {e.price} the old routine pays {e.old_payout}, "
@@ -44,14 +59,42 @@ fn compare(market: Marketplace, product: Product, ignored_loss: Rupiah) -> Compa
 }
 
 fn run(options: Options) {
+  // The report says that it leaves out dips of Rp1, or with --all-dips, none.
+  claim before report.write(_, ignored_loss) {
+    ignored_loss == if options.all_dips { 0 } else { 1 }
+  }
+
+  // It has each product that was read, in order, and leaves out just the dips that it says.
+  claim before report.write(comparisons, ignored_loss) {
+    any read_marketplace(_) returned market {
+      any read_products(_, _) returned products {
+        comparisons.size == products.size and every at, product in products {
+          is_about(comparisons[at], market, product, ignored_loss)
+        }
+      }
+    }
+  }
+
+  // That report is what's printed, and nothing is if the input is bad or the old routine disagrees.
+  claim if succeeds {
+    any report.write(_, _) returned written { io.printed() == written.bytes }
+  }
+
+  claim before io.with_stdout(_) { report.write returned _ }
+
   market = read_marketplace(options.marketplace)
   ignored_loss: Rupiah = if options.all_dips { 0 } else { rounding_loss }
   var comparisons = List<Comparison>()
-  for product in read_products(options.products, market) {
+  catalog = read_products(options.products, market)
+  for done, product in catalog {
+    invariant comparisons.size == done
+      and every at in 0..done { is_about(comparisons[at], market, catalog[at], ignored_loss) }
+
     comparisons.push(compare(market, product, ignored_loss))
   }
 
-  io.with_stdout(add => add(report.write(comparisons, ignored_loss))) catch e {
+  text = report.write(comparisons, ignored_loss)
+  io.with_stdout(add => add(text)) catch e {
     fail Failure.output_lost("the report is incomplete: {e}")
   }
 }

@@ -73,6 +73,22 @@ test "--all-dips lists what rounding loses" {
     """
 }
 
+test "without --all-dips, a dip of Rp2 is listed, and one of Rp1 isn't" {
+  bands = `[{}, {"start": 10, "flat": 2}, {"start": 20, "flat": 5}]`
+  market = `{"markup_percent": 0, "commission": {"a": {"bands": BANDS}}}`.replace("BANDS", bands)
+  expect keeps(market, "Jarum,5,30,a,,") == 0
+  expect Stdout.out == """
+    Jarum: target Rp5, ceiling Rp30
+      Old price  Rp5  leaves  Rp5  on target
+      New price  Rp5  leaves  Rp5  on target; same price
+      ! Dip: charging Rp20 to Rp21 leaves up to Rp2 less than charging Rp19
+
+    Products priced: 1 of 1. Old prices that fall short: 0.
+    Dips of only Rp1 are left out. --all-dips lists them.
+
+    """
+}
+
 test "an old price is warned of from a dip's first price to its last, and not beside it" {
   // The dip is from Rp100.000 to Rp103.300.
   (target, old_price, remarks) = each(
