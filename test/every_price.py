@@ -8,6 +8,7 @@ import csv
 import difflib
 import json
 import os
+import random
 import subprocess
 import sys
 from collections import namedtuple
@@ -65,14 +66,15 @@ def rp(amount):
 
 def price_line(label, price, kept, target):
     margin = f"{rp(abs(kept - target))} {'over' if kept > target else 'short'}"
-    return f"{label} price {rp(price)} leaves {rp(kept)} {margin if kept != target else 'on target'}"
+    remark = margin if kept != target else "on target"
+    return f"{label} price {rp(price)} leaves {rp(kept)} {remark}"
 
 
 def advice_line(payouts, target, old_price):
     for price, kept in payouts.items():
         if kept >= target:
-            change = f"charge {rp(abs(price - old_price))} {'more' if price > old_price else 'less'}"
-            remark = change if price != old_price else "same price"
+            change = f"{rp(abs(price - old_price))} {'more' if price > old_price else 'less'}"
+            remark = f"charge {change}" if price != old_price else "same price"
             return f"{price_line('New', price, kept, target)}; {remark}"
 
     if not payouts:
@@ -121,6 +123,7 @@ def as_read(market):
 
 
 def check(market, products):
+    """Returns the lines of both reports, once they're found to be right."""
     Path("market.json").write_text(json.dumps(market))
     with open("products.csv", "w", newline="") as file:
         writer = csv.DictWriter(file, COLUMNS)
@@ -128,6 +131,7 @@ def check(market, products):
         writer.writerows(products)
 
     payouts = [every_payout(as_read(market), product) for product in products]
+    checked = []
     for flags in ([], ["--all-dips"]):
         command = [os.environ["PROGRAM"], *flags, "market.json", "products.csv"]
         run = subprocess.run(command, capture_output=True, text=True)
@@ -136,9 +140,75 @@ def check(market, products):
         if (run.returncode, run.stderr, printed) != (0, "", expected):
             changes = list(difflib.unified_diff(expected, printed, "expected", "printed", n=1))
             sys.exit("\n".join([f"{flags} {market} {products}", run.stderr, *changes[:20]]))
+        checked += printed
+    return checked
+
+
+def generated_case(rng, digits):
+    """A marketplace with a few hundred permitted prices of up to this many digits, and products.
+
+    The prices either spread over that whole range, or sit close together at its top.
+    """
+    top = rng.randint(4 * 10 ** (digits - 1), 10**digits)
+    step = rng.choice([1, rng.randint(1, 9), max(top // rng.randint(100, 400), 1)])
+    low = max(top - 400 * step, rng.choice([0, 1, 3 * step]))
+
+    def some_of(**fields):
+        return {name: value for name, value in fields.items() if rng.random() < 0.7}
+
+    def threshold():
+        price = rng.randint(max(low, 1), top)
+        return rng.choice([price, max(price - price % step, 1)])
+
+    def rate():
+        percent = rng.choice([rng.randint(0, 45), rng.randint(0, 4_500) / 100])
+        flat = rng.randint(0, rng.choice([3, 20 * step]))
+        return some_of(percent=percent, cap=rng.randint(0, top // 4), flat=flat)
+
+    def generated_fee():
+        starts = sorted({threshold() for _ in range(rng.randint(0, 4))})
+        bands = [rate()] + [{"start": start, **rate()} for start in starts]
+        return {"bands": bands, **some_of(rounding=rng.choice(list(ROUNDINGS)))}
+
+    # The three tables share their names, so that a lookup in the wrong one would be noticed.
+    market = {
+        "markup_percent": rng.choice([0, 15, rng.randint(0, 9_000) / 100]),
+        **({"min_price": low} if low != 1 else {}),
+        **({"price_step": step} if step != 1 else {}),
+        "commission": {name: generated_fee() for name in "ab"},
+        "shipping": {name: generated_fee() for name in "ab"},
+        "vouchers": {name: {**some_of(min_spend=threshold()), **rate()} for name in "ab"},
+    }
+
+    products = []
+    for number in range(8):
+        product = {
+            "name": f"Product {number}",
+            "ceiling": rng.choice([top, top, threshold(), threshold(), low]),
+            "category": rng.choice("ab"),
+            "shipping": rng.choice(["", "a", "b"]),
+            "voucher": rng.choice(["", "a", "b"]),
+        }
+
+        # A target that some price just meets or just misses is where a slip would show.
+        kept = list(every_payout(as_read(market), product).values()) or [0]
+        target = rng.choice([rng.choice(kept), rng.choice(kept), max(kept)]) + rng.randint(0, 1)
+        products.append({**product, "target": min(max(target, 0), 10**12)})
+    return market, products
 
 
 sample = json.loads((PROJECT / "sample/marketplace.json").read_text())
 sample_products = list(csv.DictReader((PROJECT / "sample/products.csv").read_text().splitlines()))
 for price_step in (1, 100, 750):
     check({**sample, "price_step": price_step}, sample_products)
+
+rng, seen = random.Random(1), []
+for digits in list(range(2, 13)) * 6:
+    seen += check(*generated_case(rng, digits))
+
+# The generated cases would prove little if they stopped reaching some part of the report.
+for words in (
+    "on target", "same price", " more", "above the ceiling", "in a dip", "-Rp",
+    "The most you can keep", "The ceiling is below", "leaves Rp1 less", "up to Rp2 less",
+):
+    assert any(words in line for line in seen), f"no generated report says {words!r}"
