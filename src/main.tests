@@ -108,6 +108,14 @@ test "an old price that's just at the ceiling isn't above it" {
   expect Stdout.out.lines()[1] == "  Old price  Rp10  leaves  Rp8  on target"
 }
 
+test "the largest markup gives an exact old price, and a larger one is refused" {
+  market = `{"markup_percent": 1000000, "commission": {"a": {"bands": [{"percent": 0.01}]}}}`
+  row = "Emas,999999999999,1000000000000,a,,"
+  expect keeps(market, row) == 0
+  expect Stdout.out.contains("Rp10.000.999.999.989.999  leaves  Rp9.999.999.899.990.000")
+  expect keeps(market.replace("1000000", "1000000.01"), row) == 2
+}
+
 test "a name can't add lines to the report" {
   expect keeps(two_tenths, "\"a\nb\x1b\",8,20,a,,") == 0
   expect Stdout.out.starts_with("a\u{fffd}b\u{fffd}: target")

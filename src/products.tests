@@ -70,6 +70,13 @@ test "rates that take the whole price are refused" {
   expect parse("{header}Kopi,1,2,food,dear,", market) fails BadRow { line: 2, .. }
 }
 
+test "rates that leave anything at all are accepted" {
+  steep = Fee { bands: [Band { percent: 95.99 }] }
+  steep_market = Marketplace { ..market, commission: Map.of_pairs([("food", steep)]) }
+  expect parse("{header}Kopi,85000,99000,food,free,", steep_market)
+    == [Product { ..kopi, terms: Terms { commission: steep, shipping: free_shipping } }]
+}
+
 expect parse("{header},1,2,food,,", market) fails BadRow { line: 2, .. }
 expect parse("", market) fails BadRow { line: 1, .. }
 expect parse(header, market) == []

@@ -34,6 +34,7 @@ END
 
 expect_exit 0 market.json products.csv > out
 grep -qF 'Products priced: 10.001 of 10.002.' out
+[ "$(grep -c '^  New price' out)" = 10001 ] || { echo "a product's price is missing" >&2; exit 1; }
 
 expect_exit 2 market.json missing.csv
 grep -qF 'missing.csv: no such file' err
