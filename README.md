@@ -26,7 +26,7 @@ Rounding alone can make thousands of dips of Rp1, which only `--all-dips` lists.
 The exit code is 0 for a report, even if a target is out of reach, 1 if the old routine disagrees with the search, 2 for bad input, and 3 if the report couldn't be written.
 
 ## The two files
-Amounts are whole rupiah in plain digits (`85000`, not `85.000`), up to a trillion. Percentages have up to two decimal places.
+Amounts are whole rupiah in plain digits (`85000`, not `85.000`), up to a trillion. Percentages have up to two decimal places, and go up to 100, or for the markup, a million.
 
 **The marketplace** is JSON, as in [the sample](sample/marketplace.json), whose rates are made up.
 
@@ -45,11 +45,19 @@ A fee is charged on what the buyer pays after the voucher. Its `bands` rise by t
 ## How sure it is
 The older Python module, [legacy/seller_pricing.py](legacy/seller_pricing.py), still defines a payout and gives the old price. The search works on a copy of its payout arithmetic, in src/fees.stet.
 
-**Proved,** of that copy, for all fees and products (src/advice.stet):
-- A suggested price is permitted and meets the target, and no lower permitted price does.
+**Proved,** of that copy, for all fees and products:
+- It follows the rules for fees and vouchers above, at every price (src/fee_rules.stet).
+- A suggested price is permitted and meets the target, and no lower permitted price does (src/advice.stet).
 - No price is suggested only when no permitted price meets the target. If any price is permitted, the shortfall is exactly what the best one lacks.
-- Each permitted price in a dip leaves less than the cheaper price named with it. Each permitted price that leaves over Rp1 less than a cheaper one is in a dip. With `--all-dips`, so is each that leaves Rp1 less.
+- A dip begins and ends at permitted prices, and each permitted price in it leaves less than the cheaper price named with it. Each permitted price that leaves over Rp1 less than a cheaper one is in a dip, and no dip of only Rp1 is listed. With `--all-dips`, each that leaves Rp1 less is in a dip too.
+- The report is written from that advice and those dips, for each product that was read, and is then printed unchanged (src/main.stet).
+- The old price gets the warning "in a dip" just when it's in a listed dip, counting both ends, and "above the ceiling" just when it's above it (src/report.stet).
 
-**Checked on every run:** the Python routine works out each payout that the report uses, and the one at the permitted price just under each suggestion. If it differs from the copy by a rupiah, there's no report.
+These proofs begin once the files are read, and stop where the figures are put into words. They don't say that a run ends with a report.
 
-**Only tested:** that the copy and the Python agree at all other prices, which "no lower price" and the rest rely on. The tests put every permitted price through the Python, for the sample and for generated fees. The Python module itself, reading the files and printing the report are also only tested.
+**Checked on every run:** the Python routine works out each payout that the report uses, and the one at the permitted price just under each suggestion. If it differs from the copy by a rupiah, there's no report. It's proved that this check is made at each of those prices, and that the old price and its payout are what the Python returned (src/comparison.stet).
+
+**Only tested:**
+- That the Python agrees with the copy at all other prices, which "no lower price", the shortfall and the dips rely on. The tests compare them at every small price, at prices 0.1% apart up to a trillion, and on both sides of where generated bands and vouchers start. A special case in the Python for a narrower range of prices, or for particular rates, could still be missed, so make any change to its arithmetic in src/fees.stet and src/fee_rules.stet too.
+- Reading the files and wording the report, which includes showing each figure in its place. test/every_price.py puts every permitted price through the Python, and compares the built program's whole report, with and without `--all-dips`. It does so for the sample, and for generated marketplaces with prices of up to a trillion.
+- The Python module itself, against figures that were worked out by hand.
