@@ -112,10 +112,9 @@ pub fn Terms.max_fall(self, low: Rupiah, high: Rupiah) -> Int? {
   prove every cheaper in low..=high {
     every dearer in cheaper..=high { @payout(dearer) >= @payout(cheaper) - rounding_loss }
   } by {
-    // What the buyer pays at the two prices is in order, and lies between `least` and `most`.
-    paid_never_falls(@voucher, low, cheaper)
-    paid_never_falls(@voucher, cheaper, dearer)
-    paid_never_falls(@voucher, dearer, high)
+    paid_never_falls(@voucher, low, cheaper)     // The buyer pays at least `least`,
+    paid_never_falls(@voucher, cheaper, dearer)  // no less at the dearer price,
+    paid_never_falls(@voucher, dearer, high)     // and no more than `most` there.
     only_rounding_loses(self, least, @voucher.paid(cheaper), @voucher.paid(dearer), most)
   }
 
