@@ -58,6 +58,6 @@ These proofs begin once the files are read, and stop where the figures are put i
 **Checked on every run:** the Python routine works out each payout that the report uses, and the one at the permitted price just under each suggestion. If it differs from the copy by a rupiah, there's no report. It's proved that this check is made at each of those prices, and that the old price and its payout are what the Python returned (src/comparison.stet).
 
 **Only tested:**
-- That the Python agrees with the copy at all other prices, which "no lower price", the shortfall and the dips rely on. The tests compare them at every small price, at prices 0.1% apart up to a trillion, and on both sides of where generated bands and vouchers start. A special case in the Python for a narrower range of prices, or for particular rates, could still be missed, so make any change to its arithmetic in src/fees.stet and src/fee_rules.stet too.
+- That the Python agrees with the copy at all other prices, which "no lower price", the shortfall and the dips rely on. The tests compare them at every price under Rp700, at prices 0.1% apart up to a trillion, and on both sides of where generated bands and vouchers start. A special case in the Python for a narrower range of prices, or for particular rates, could still be missed, so make any change to its arithmetic in src/fees.stet and src/fee_rules.stet too.
 - Reading the files and wording the report, which includes showing each figure in its place. test/every_price.py puts every permitted price through the Python, and compares the built program's whole report, with and without `--all-dips`. It does so for the sample, and for generated marketplaces with prices of up to a trillion.
 - The Python module itself, against figures that were worked out by hand.
