@@ -44,6 +44,17 @@ test "extra columns are ignored, even if they share a name" {
   expect parse("note,{header.trim()},Note,,\na,Kopi,85000,99000,food,,,b,,", market) == [kopi]
 }
 
+test "commas in a description of several lines don't hide the semicolons" {
+  text = """
+    name;target;ceiling;category;shipping;voucher;deskripsi
+    Kopi;85000;99000;food;;;"Arabika, Gayo, sangrai sedang
+    Biji, bubuk halus, atau bubuk kasar
+    Dikirim Senin, Rabu, Jumat"
+    """
+
+  expect parse(text, market) == [kopi]
+}
+
 test "a column that's needed can't be given twice" {
   twice = each("name", "Target", "ceiling", "category", " shipping", "voucher")
   expect parse("\n{header.trim()},{twice}\n", market) fails BadRow { line: 2, .. }
