@@ -91,3 +91,38 @@ test "rates that leave anything at all are accepted" {
 expect parse("{header},1,2,food,,", market) fails BadRow { line: 2, .. }
 expect parse("", market) fails BadRow { line: 1, .. }
 expect parse(header, market) == []
+
+// What a person might type in a cell: some lines, each of words with one mark between them.
+type Mark = Char where it is ',' | ';' | '\t' | '|' | '"' | ' '
+type Few = Int where 0 <= it <= 9
+data Typed { mark: Mark, marks: Few, line_breaks: Few }
+
+fn Typed.text(self) -> Text {
+  line = "a" + "{@mark}a".repeat(@marks)
+  line + "\n{line}".repeat(@line_breaks)
+}
+
+data ExtraColumn { position: Few, title: Typed, cell: Typed }
+
+test "a sheet gives its products, whatever is in their names and in extra columns" (
+  names: List<Typed>,
+  extra_columns: List<ExtraColumn>,
+  blank_rows: Few,
+) {
+  var rows: List<List<Text>> = [["name", "target", "ceiling", "category", "shipping", "voucher"]]
+  for name in names { rows.push([name.text(), "85000", "99000", "food", "", ""]) }
+  for column in extra_columns {
+    for at, edit row in rows {
+      cell = if at == 0 { column.title } else { column.cell }
+      row.insert(column.position % (row.size + 1), cell.text())
+    }
+  }
+
+  separators: List<csv.Separator> = [',', ';', '\t', '|']
+  for separator in separators {
+    var text = ""
+    for _ in 0..blank_rows { csv.add_exact_row(edit text, ["", ""], separator) }
+    for row in rows { csv.add_exact_row(edit text, row, separator) }
+    expect parse(text, market) == names.map(name => Product { ..kopi, name: name.text() })
+  }
+}
