@@ -11,6 +11,9 @@ pub BadRow is Shown {
   fn text(self) -> Text { "line {@line}: {@problem}" }
 }
 
+const columns: List<Text> = ["name", "target", "ceiling", "category", "shipping", "voucher"]
+const separators: List<csv.Separator> = [',', ';', '\t', '|']
+
 // The amounts are text because a CSV number would take 85.000, Indonesian for 85 thousand, as 85.
 data Row { name: Str, target: Str, ceiling: Str, category: Str, shipping: Str, voucher: Str }
 
@@ -34,8 +37,10 @@ fn find_column(names: [Text], column: Str, line: Int) -> Int {
     else fail BadRow { line, problem: "the header has no column \"{column}\"" }
 }
 
+fn column_name(cell: Str) -> Text { cell.trim().lower_ascii() }
+
 fn Header.new(cells: [Text], line: Int) -> Header {
-  names = cells.map(cell => cell.trim().lower_ascii())
+  names = cells.map(cell => column_name(cell))
   Header {
     width: names.size,
     name: find_column(names, "name", line),
@@ -105,12 +110,23 @@ fn next_filled(edit reader: csv.Reader) -> Bool {
   false
 }
 
-pub fn parse(text: Str, market: Marketplace) -> List<Product> {
-  // An Indonesian spreadsheet saves its CSV with semicolons. Lines of spaces mislead the guess.
-  separator = csv.guess_separator(text.lines().filter(line => not line.is_blank()).join("\n"))
-
-  // `csv.named_reader` would refuse a short blank row, and two extra columns that share a name.
+// How many of the needed columns the header has, if it's split at this separator.
+fn columns_found(text: Str, separator: csv.Separator) -> Int {
   var reader = csv.reader(text, separator)
+  has_header = next_filled(edit reader) catch csv.ParseError(_) { false }
+  if not has_header { return 0 }
+  columns.count(column => reader.row.any(cell => column_name(cell) == column))
+}
+
+// An Indonesian spreadsheet saves its CSV with semicolons. Only the header decides, since
+// `csv.guess_separator` can be misled by what's typed in the rows.
+fn find_separator(text: Str) -> csv.Separator {
+  separators.max_by(separator => columns_found(text, separator)) else panic("there are separators")
+}
+
+pub fn parse(text: Str, market: Marketplace) -> List<Product> {
+  // `csv.named_reader` would refuse a short blank row, and two extra columns that share a name.
+  var reader = csv.reader(text, find_separator(text))
   if not next_filled(edit reader) { fail BadRow { line: 1, problem: "there's no header" } }
   header = Header(reader.row, reader.line)
 

@@ -55,6 +55,20 @@ test "commas in a description of several lines don't hide the semicolons" {
   expect parse(text, market) == [kopi]
 }
 
+test "a missing column is named, whatever the separator" {
+  text = header.replace(",", each(",", ";", "\t", "|"))
+  column = each(columns)
+  expect parse(text.replace(column, "other"), market) fails BadRow {
+    line: 1,
+    problem: "the header has no column \"{column}\"",
+  }
+}
+
+test "a stray quote in the header is reported as that" {
+  text = "{header.trim()},size 32\"".replace(",", each(",", ";"))
+  expect parse(text, market) fails csv.ParseError { line: 1, kind: :bare_quote }
+}
+
 test "a column that's needed can't be given twice" {
   twice = each("name", "Target", "ceiling", "category", " shipping", "voucher")
   expect parse("\n{header.trim()},{twice}\n", market) fails BadRow { line: 2, .. }
@@ -118,8 +132,8 @@ test "a sheet gives its products, whatever is in their names and in extra column
     }
   }
 
-  separators: List<csv.Separator> = [',', ';', '\t', '|']
-  for separator in separators {
+  allowed: List<csv.Separator> = [',', ';', '\t', '|']
+  for separator in allowed {
     var text = ""
     for _ in 0..blank_rows { csv.add_exact_row(edit text, ["", ""], separator) }
     for row in rows { csv.add_exact_row(edit text, row, separator) }
