@@ -85,6 +85,21 @@ test "an amount that isn't plain whole rupiah is refused" {
   expect parse("{header}Kopi,85000,{cell},food,,", market) fails BadRow { line: 2, .. }
 }
 
+test "a cell that looks empty is empty" {
+  blank = each(" ", "\u{a0}", "\u{3000}", "\u{200b}")
+  expect parse("{header}Kopi,85000,99000,food,{blank},{blank}", market) == [kopi]
+  expect parse("{header}{blank},85000,99000,food,,", market) fails BadRow {
+    line: 2,
+    problem: "the product has no name",
+  }
+}
+
+test "spaces of any kind around a cell are ignored" {
+  space = each(" ", "\t", "\u{a0}", "\u{202f}", "\u{3000}")
+  text = "{header}Kopi,85000,99000,food,,".replace(",", "{space},{space}")
+  expect parse(text, market) == [kopi]
+}
+
 test "a misspelled name never means that there's no fee" {
   names = each("fod,,", ",,", "food,fre,", "food,,five")
   expect parse("{header}Kopi,1,2,{names}", market) fails BadRow { line: 2, .. }
