@@ -21,3 +21,4 @@
 - One bad row stops the whole report. A row is bad if it has more or fewer cells than the header, has no name, names a category, program or voucher that the marketplace lacks, or has top commission and shipping rates that add up to 100% or more.
 - An unknown name in the marketplace's file is refused. Extra columns and blank rows in the products' file are ignored, but a header that repeats one of the six columns is refused.
 - The products' separator is whichever of a comma, a semicolon, a tab and a bar splits the header into its columns.
+- Spaces of any kind around a cell are ignored, and so are capitals in the header. An empty shipping or voucher cell always means none, even if the marketplace has an entry named "".

@@ -1,5 +1,6 @@
 // Reads the merchant's products from CSV, and looks up the terms that each is sold on.
 import csv
+import unicode
 import ./fees { Rupiah, Terms, max_rupiah, no_fee, no_voucher, rates_leave_a_share }
 import ./marketplace { Marketplace }
 
@@ -28,6 +29,11 @@ data Header {
   voucher: Int,
 }
 
+// `is_blank` also counts zero-width characters, which `unicode.trim` would leave.
+fn trimmed(cell: Str) -> Str {
+  if cell.is_blank() { "" } else { unicode.trim(cell) }
+}
+
 fn find_column(names: [Text], column: Str, line: Int) -> Int {
   if names.count(name => name == column) > 1 {
     fail BadRow { line, problem: "the header has more than one column \"{column}\"" }
@@ -37,7 +43,7 @@ fn find_column(names: [Text], column: Str, line: Int) -> Int {
     else fail BadRow { line, problem: "the header has no column \"{column}\"" }
 }
 
-fn column_name(cell: Str) -> Text { cell.trim().lower_ascii() }
+fn column_name(cell: Str) -> Text { trimmed(cell).lower_ascii() }
 
 fn Header.new(cells: [Text], line: Int) -> Header {
   names = cells.map(cell => column_name(cell))
@@ -58,12 +64,12 @@ fn Header.row(self, cells: [Text], line: Int) -> Row {
   }
 
   Row {
-    name: cells[@name].trim(),
-    target: cells[@target].trim(),
-    ceiling: cells[@ceiling].trim(),
-    category: cells[@category].trim(),
-    shipping: cells[@shipping].trim(),
-    voucher: cells[@voucher].trim(),
+    name: trimmed(cells[@name]),
+    target: trimmed(cells[@target]),
+    ceiling: trimmed(cells[@ceiling]),
+    category: trimmed(cells[@category]),
+    shipping: trimmed(cells[@shipping]),
+    voucher: trimmed(cells[@voucher]),
   }
 }
 
