@@ -67,3 +67,9 @@ test "rounding alone makes dips of one rupiah" {
   expect find(two_tenths, prices_between(1, 30), 0).map(dip => Int(dip.first)) == [11, 21]
   expect find(two_tenths, prices_between(1, max_rupiah), 1) == []
 }
+
+test "every dip is listed promptly under the highest ceiling, once shipping has reached its cap" {
+  terms = Terms { ..cliff, shipping: Fee { bands: [Band { percent: 4, cap: 10_000 }] } }
+  expect find(terms, prices_between(1, max_rupiah, step: 100), 0)
+    == [Dip { peak: 99_900, first: 100_000, bottom: 100_000, last: 103_300 }]
+}
