@@ -73,3 +73,18 @@ test "every dip is listed promptly under the highest ceiling, once shipping has 
   expect find(terms, prices_between(1, max_rupiah, step: 100), 0)
     == [Dip { peak: 99_900, first: 100_000, bottom: 100_000, last: 103_300 }]
 }
+
+// A search that tried each price would run out of time here.
+test "if either fee is flat in each band, a dip needs a band or the voucher to start" (
+  sample: Sample,
+) {
+  terms = sample.terms(scale: 1_000_000)
+  flat = Fee { bands: terms.shipping.bands.map(band => Band { ..band, percent: 0 }) }
+  for (commission, shipping) in [(terms.commission, flat), (flat, terms.commission)] {
+    found = find(Terms { ..terms, commission, shipping }, prices_between(1, max_rupiah), 0)
+
+    // The buyer can reach a band twice: without the voucher, and again with it.
+    later_bands = commission.bands.size + shipping.bands.size - 2
+    expect found.size <= 2 * later_bands + 1
+  }
+}
