@@ -21,7 +21,7 @@ Two of the sample's four products:
       ! Dip: charging Rp30.000 to Rp31.200 leaves up to Rp1.104 less than charging Rp29.900
       ! Dip: charging Rp150.000 to Rp160.000 leaves up to Rp13.671 less than charging Rp149.900
 
-Rounding alone can make thousands of dips of Rp1, which only `--all-dips` lists. That takes about a second for each ten million permitted prices. Without it, 10,000 products take a few seconds, even at the highest ceiling.
+Rounding alone can make thousands of dips of Rp1, which only `--all-dips` lists. They need both fees to be rising, so it's quick where either is flat or at its cap. Elsewhere it takes up to a second for each ten million permitted prices, and another for each 50,000 dips. Without it, 10,000 products take a few seconds, even at the highest ceiling.
 
 The exit code is 0 for a report, even if a target is out of reach, 1 if the old routine disagrees with the search, 2 for bad input, and 3 if the report couldn't be written.
 

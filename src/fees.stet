@@ -109,16 +109,25 @@ pub fn Terms.max_fall(self, low: Rupiah, high: Rupiah) -> Int? {
   most = @voucher.paid(high)
   if least == most { return 0 }
   if not @is_same_bands(least, most) { return none }
+  fall = @rounding_fall(least, most)
   prove every cheaper in low..=high {
-    every dearer in cheaper..=high { @payout(dearer) >= @payout(cheaper) - rounding_loss }
+    every dearer in cheaper..=high { @payout(dearer) >= @payout(cheaper) - fall }
   } by {
     paid_never_falls(@voucher, low, cheaper)     // The buyer pays at least `least`,
     paid_never_falls(@voucher, cheaper, dearer)  // no less at the dearer price,
     paid_never_falls(@voucher, dearer, high)     // and no more than `most` there.
     only_rounding_loses(self, least, @voucher.paid(cheaper), @voucher.paid(dearer), most)
+    one_fee_loses_nothing(self, least, @voucher.paid(cheaper), @voucher.paid(dearer), most)
   }
 
-  rounding_loss
+  fall
+}
+
+// Rounding takes nothing unless both fees rise, so not once either has reached its cap.
+fn Terms.rounding_fall(self, least: Rupiah, most: Rupiah) -> Int {
+  both_rise = @commission.charge(least) < @commission.charge(most)
+    and @shipping.charge(least) < @shipping.charge(most)
+  if both_rise { rounding_loss } else { 0 }
 }
 
 fn Terms.is_same_bands(self, paid: Rupiah, other: Rupiah) -> Bool {
@@ -146,4 +155,29 @@ proof fn only_rounding_loses(terms: Terms, least: Rupiah, low: Rupiah, high: Rup
 
   charge_follows_rate(terms.commission, low, high)
   charge_follows_rate(terms.shipping, low, high)
+}
+
+// Inside a band, a fee never falls, and never grows by more than what the buyer pays.
+proof fn charge_keeps_pace(fee: Fee, low: Rupiah, high: Rupiah) {
+  require low <= high, fee.band_index(low) == fee.band_index(high)
+  claim 0 <= fee.charge(high) - fee.charge(low) <= high - low
+}
+
+// A fee that's the same at both ends is the same between them, and the other can't lose by itself.
+proof fn one_fee_loses_nothing(
+  terms: Terms,
+  least: Rupiah,
+  low: Rupiah,
+  high: Rupiah,
+  most: Rupiah,
+) {
+  require least <= low <= high <= most, terms.is_same_bands(least, most)
+  claim if terms.rounding_fall(least, most) == 0 { terms.after_fees(high) >= terms.after_fees(low) }
+
+  charge_keeps_pace(terms.commission, least, low)
+  charge_keeps_pace(terms.commission, low, high)
+  charge_keeps_pace(terms.commission, high, most)
+  charge_keeps_pace(terms.shipping, least, low)
+  charge_keeps_pace(terms.shipping, low, high)
+  charge_keeps_pace(terms.shipping, high, most)
 }

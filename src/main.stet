@@ -14,7 +14,7 @@ import ./report
 data Options {
   marketplace: cli.File,  // the fees and vouchers, as JSON
   products: cli.File,     // a CSV of name, target, ceiling, category, shipping and voucher
-  all_dips: Bool,         // also list dips of Rp1, by trying every permitted price
+  all_dips: Bool,         // also list dips of Rp1, which can be slow under a high ceiling
 }
 
 Options is cli.Cli { marketplace as "MARKETPLACE", products as "PRODUCTS" }
