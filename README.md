@@ -26,7 +26,7 @@ Rounding alone can make thousands of dips of Rp1, which only `--all-dips` lists.
 The exit code is 0 for a report, even if a target is out of reach, 1 if the old routine disagrees with the search, 2 for bad input, and 3 if the report couldn't be written.
 
 ## The two files
-Amounts are whole rupiah in plain digits (`85000`, not `85.000`), up to a trillion. Percentages have up to two decimal places, and go up to 100, or for the markup, a million.
+Both have to be UTF-8, so in Excel, save as "CSV UTF-8". Amounts are whole rupiah in plain digits (`85000`, not `85.000`), up to a trillion. Percentages have up to two decimal places, and go up to 100, or for the markup, a million.
 
 **The marketplace** is JSON, as in [the sample](sample/marketplace.json), whose rates are made up.
 
@@ -45,7 +45,7 @@ A fee is charged on what the buyer pays after the voucher. Its `bands` rise by t
 ## How sure it is
 The older Python module, [legacy/seller_pricing.py](legacy/seller_pricing.py), still defines a payout and gives the old price. The search works on a copy of its payout arithmetic, in src/fees.stet.
 
-**Proved,** of that copy, for all fees and products:
+**Proved,** of that copy, for all fees and products that the program accepts:
 - It follows the rules for fees and vouchers above, at every price (src/fee_rules.stet).
 - A suggested price is permitted and meets the target, and no lower permitted price does (src/advice.stet).
 - No price is suggested only when no permitted price meets the target. If any price is permitted, the shortfall is exactly what the best one lacks.
