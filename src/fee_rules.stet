@@ -35,7 +35,7 @@ spec fn is_charge(charge: Charge, fee: Fee, paid: Int) -> Bool {
 }
 
 // The steps of working out what the buyer pays.
-pub spec data Sale { price: Rupiah, share: Int, paid: Rupiah }
+pub spec data Sale { price: Total, share: Int, paid: Total }
 
 spec fn is_sale(sale: Sale, voucher: Voucher) -> Bool {
   if sale.price < voucher.min_spend { return sale.paid == sale.price }

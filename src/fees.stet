@@ -4,10 +4,12 @@ part fee_rules
 
 import json { Json }
 
-// The limit keeps an amount times a percentage well inside an Int.
+// The limits keep an order's total times a percentage inside an Int.
 pub const max_rupiah = 1_000_000_000_000
+pub const most_units = 100
 
 pub type Rupiah = Int where 0 <= it <= max_rupiah
+pub type Total = Int where 0 <= it <= max_rupiah * most_units  // the price of a whole sale
 pub type Hundredths = Decimal(2)
 pub type Percent = Hundredths where 0 <= it <= 100
 
@@ -52,32 +54,32 @@ pub fn rates_leave_a_share(commission: Fee, shipping: Fee) -> Bool {
   commission.bands.all(a => shipping.bands.all(b => a.percent.units + b.percent.units < whole))
 }
 
-fn percent_of(amount: Rupiah, percent: Percent, rounding: Rounding, cap: Rupiah?) -> Rupiah {
+fn percent_of(amount: Total, percent: Percent, rounding: Rounding, cap: Rupiah?) -> Total {
   share = (amount * percent.units + rounding.bias) / whole
   if cap is some(most) { min(share, most) } else { share }
 }
 
 // What the buyer pays for a product that's listed at this price.
-fn Voucher.paid(self, price: Rupiah) -> Rupiah {
+fn Voucher.paid(self, price: Total) -> Total {
   if price < @min_spend { return price }
   max(price - percent_of(price, @percent, :down, @cap) - @flat, 0)
 }
 
-fn Fee.band_index(self, paid: Rupiah) -> Size {
+fn Fee.band_index(self, paid: Total) -> Size {
   @bands.find_last_where(band => band.start <= paid) else panic("the first band starts at 0")
 }
 
-fn Fee.charge(self, paid: Rupiah) -> Int {
+fn Fee.charge(self, paid: Total) -> Int {
   band = @bands[@band_index(paid)]
   percent_of(paid, band.percent, @rounding, band.cap) + band.flat
 }
 
-fn Terms.after_fees(self, paid: Rupiah) -> Int {
+fn Terms.after_fees(self, paid: Total) -> Int {
   paid - @commission.charge(paid) - @shipping.charge(paid)
 }
 
 // What the merchant keeps from one sale. Flat fees can make it negative.
-pub fn Terms.payout(self, price: Rupiah) -> Int {
+pub fn Terms.payout(self, price: Total) -> Int {
   claim never panics
   claim result <= price
 
@@ -89,7 +91,7 @@ pub fn Terms.payout(self, price: Rupiah) -> Int {
 pub const rounding_loss = 1
 
 // No price from `low` to `high` leaves more than `loss` below what a cheaper one of them does.
-pub spec fn Terms.falls_at_most(self, low: Rupiah, high: Rupiah, loss: Int) -> Bool {
+pub spec fn Terms.falls_at_most(self, low: Total, high: Total, loss: Int) -> Bool {
   every cheaper in low..=high {
     every dearer in cheaper..=high { @payout(dearer) >= @payout(cheaper) - loss }
   }
@@ -97,7 +99,7 @@ pub spec fn Terms.falls_at_most(self, low: Rupiah, high: Rupiah, loss: Int) -> B
 
 // A limit on how far the payout can fall as the price rises from `low` to `high`, which is what
 // lets a search skip prices. It's none if the voucher or another band starts on the way.
-pub fn Terms.max_fall(self, low: Rupiah, high: Rupiah) -> Int? {
+pub fn Terms.max_fall(self, low: Total, high: Total) -> Int? {
   claim if result is some(fall) {
     0 <= fall <= rounding_loss and @falls_at_most(low, high, fall)
   }
@@ -124,32 +126,32 @@ pub fn Terms.max_fall(self, low: Rupiah, high: Rupiah) -> Int? {
 }
 
 // Rounding takes nothing unless both fees rise, so not once either has reached its cap.
-fn Terms.rounding_fall(self, least: Rupiah, most: Rupiah) -> Int {
+fn Terms.rounding_fall(self, least: Total, most: Total) -> Int {
   both_rise = @commission.charge(least) < @commission.charge(most)
     and @shipping.charge(least) < @shipping.charge(most)
   if both_rise { rounding_loss } else { 0 }
 }
 
-fn Terms.is_same_bands(self, paid: Rupiah, other: Rupiah) -> Bool {
+fn Terms.is_same_bands(self, paid: Total, other: Total) -> Bool {
   @commission.band_index(paid) == @commission.band_index(other)
     and @shipping.band_index(paid) == @shipping.band_index(other)
 }
 
 // Away from the voucher's start, the buyer never pays less at a higher price.
-proof fn paid_never_falls(voucher: Voucher, low: Rupiah, high: Rupiah) {
+proof fn paid_never_falls(voucher: Voucher, low: Total, high: Total) {
   require low <= high, not (low < voucher.min_spend <= high)
   claim voucher.paid(low) <= voucher.paid(high)
 }
 
 // Inside a band, a fee grows by its rate, and by less than a rupiah more. A cap only slows it.
-proof fn charge_follows_rate(fee: Fee, low: Rupiah, high: Rupiah) {
+proof fn charge_follows_rate(fee: Fee, low: Total, high: Total) {
   require low <= high, fee.band_index(low) == fee.band_index(high)
   claim (fee.charge(high) - fee.charge(low)) * whole
     < (high - low) * fee.bands[fee.band_index(low)].percent.units + whole
 }
 
 // The two rates add up to less than 100%, so only their rounding can outgrow what the buyer pays.
-proof fn only_rounding_loses(terms: Terms, least: Rupiah, low: Rupiah, high: Rupiah, most: Rupiah) {
+proof fn only_rounding_loses(terms: Terms, least: Total, low: Total, high: Total, most: Total) {
   require least <= low <= high <= most, terms.is_same_bands(least, most)
   claim terms.after_fees(high) >= terms.after_fees(low) - rounding_loss
 
@@ -158,19 +160,13 @@ proof fn only_rounding_loses(terms: Terms, least: Rupiah, low: Rupiah, high: Rup
 }
 
 // Inside a band, a fee never falls, and never grows by more than what the buyer pays.
-proof fn charge_keeps_pace(fee: Fee, low: Rupiah, high: Rupiah) {
+proof fn charge_keeps_pace(fee: Fee, low: Total, high: Total) {
   require low <= high, fee.band_index(low) == fee.band_index(high)
   claim 0 <= fee.charge(high) - fee.charge(low) <= high - low
 }
 
 // A fee that's the same at both ends is the same between them, and the other can't lose by itself.
-proof fn one_fee_loses_nothing(
-  terms: Terms,
-  least: Rupiah,
-  low: Rupiah,
-  high: Rupiah,
-  most: Rupiah,
-) {
+proof fn one_fee_loses_nothing(terms: Terms, least: Total, low: Total, high: Total, most: Total) {
   require least <= low <= high <= most, terms.is_same_bands(least, most)
   claim if terms.rounding_fall(least, most) == 0 { terms.after_fees(high) >= terms.after_fees(low) }
 

@@ -2,6 +2,8 @@
 // try every price.
 import ./fees { Band, Fee, Hundredths, Rounding, Terms, Voucher, max_rupiah }
 import ./marketplace { Marketplace }
+import ./legacy { Legacy }
+import ./orders { Listing }
 import ./prices { Prices }
 import ./products { Product }
 
@@ -42,6 +44,37 @@ pub fn Sample.terms(self, scale: Int = 1) -> Terms {
     shipping: @shipping.fee(10_000 - top_rate, scale),
     voucher: Voucher { min_spend: off.start, percent: off.percent, cap: off.cap, flat: off.flat },
   }
+}
+
+// The smallest order is mostly small enough to meet the generated bands, and there are few sizes.
+pub type Few = Int where 0 <= it <= 4
+pub data Sizes { smallest: Few, more: Few }
+
+pub fn Sample.listing(self, sizes: Sizes) -> Listing {
+  min_units = sizes.smallest + 1
+  Listing { terms: @terms(), min_units, max_units: min_units + sizes.more }
+}
+
+// What each price leaves, from putting each allowed order through the old routine.
+pub fn left_by_old_routine(listing: Listing, prices: [Int]) -> List<Int> {
+  var least = prices.map(_ => Int.max_value())
+  for units in listing.min_units..=listing.max_units {
+    for at, payout in Legacy.payouts(listing.terms, prices.map(price => price * units)) {
+      least[at] = min(least[at], payout.floor_div(units))
+    }
+  }
+
+  least
+}
+
+// The sample marketplace's terms for food, with free shipping and HEMAT10.
+pub const coffee = Terms {
+  commission: Fee { bands: [Band { percent: 4.25, flat: 1_250 }] },
+  shipping: Fee {
+    bands: [Band {}, Band { start: 30_000, percent: 4, cap: 10_000 }],
+    rounding: :up,
+  },
+  voucher: Voucher { min_spend: 150_000, percent: 10, cap: 20_000 },
 }
 
 // The commission jumps from 5% to 8% at Rp100.000.

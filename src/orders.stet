@@ -1,0 +1,48 @@
+// What a price leaves when a buyer may take several units. An order is one sale at its total, so
+// vouchers, bands, caps and flat fees apply to it once.
+import ./fees { Rupiah, Terms, most_units }
+
+pub type Units = Int where 1 <= it <= most_units
+
+// The terms that a product is sold on, and the sizes of order that it allows.
+pub data Listing { terms: Terms, min_units: Units = 1, max_units: Units = 1 }
+  where min_units <= max_units
+
+// `payout` is for the whole order.
+pub data Order { units: Units, payout: Int }
+
+pub fn Order.per_unit(self) -> Int {
+  claim result * @units <= @payout < (result + 1) * @units
+
+  @payout.floor_div(@units)
+}
+
+pub spec fn Listing.allows(self, units: Int) -> Bool { @min_units <= units <= @max_units }
+
+pub fn Listing.order(self, price: Rupiah, units: Units) -> Order {
+  Order { units, payout: @terms.payout(price * units) }
+}
+
+// The allowed order that leaves least per unit, and the smallest of any that tie.
+pub fn Listing.worst_order(self, price: Rupiah) -> Order {
+  claim @allows(result.units) and result.payout == @terms.payout(price * result.units)
+  claim every units: Units {
+    if @allows(units) { not is_worse(@order(price, units), result) }
+  }
+
+  var worst = @order(price, @min_units)
+  for units in @min_units + 1..@max_units + 1 {
+    order = @order(price, units)
+    if order.per_unit() < worst.per_unit() { worst = order }
+  }
+
+  worst
+}
+
+spec fn is_worse(order: Order, other: Order) -> Bool {
+  order.per_unit() < other.per_unit()
+    or (order.per_unit() == other.per_unit() and order.units < other.units)
+}
+
+// What the merchant is sure to keep for each unit.
+pub fn Listing.leaves(self, price: Rupiah) -> Int { @worst_order(price).per_unit() }
