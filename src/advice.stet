@@ -16,7 +16,7 @@ pub spec fn is_permitted(market: Marketplace, product: Product, price: Int) -> B
 }
 
 spec fn will_do(market: Marketplace, product: Product, price: Rupiah) -> Bool {
-  is_permitted(market, product, price) and product.terms.payout(price) >= product.target
+  is_permitted(market, product, price) and product.listing.leaves(price) >= product.target
 }
 
 fn permitted_prices(market: Marketplace, product: Product) -> Prices? {
@@ -30,10 +30,10 @@ pub fn advise(market: Marketplace, product: Product) -> Advice {
     }
     :out_of_reach(best, shortfall) => shortfall > 0
       and is_permitted(market, product, best)
-      and product.terms.payout(best) + shortfall == product.target
+      and product.listing.leaves(best) + shortfall == product.target
       and every price: Rupiah {
         if is_permitted(market, product, price) {
-          product.terms.payout(price) + shortfall <= product.target
+          product.listing.leaves(price) + shortfall <= product.target
         }
       }
     :nothing_permitted => every price: Rupiah { not is_permitted(market, product, price) }
@@ -43,18 +43,18 @@ pub fn advise(market: Marketplace, product: Product) -> Advice {
   claim if result is :charge(price) {
     every lower: Rupiah {
       if lower < price and is_permitted(market, product, lower) {
-        product.terms.payout(lower) < product.terms.payout(price)
+        product.listing.leaves(lower) < product.listing.leaves(price)
       }
     }
   }
 
   permitted = permitted_prices(market, product) else return :nothing_permitted
-  if lowest_meeting(product.terms, permitted, product.target) is some(price) {
+  if lowest_meeting(product.listing, permitted, product.target) is some(price) {
     return :charge(price)
   }
 
-  best = best_paying(product.terms, permitted)
-  :out_of_reach(best, product.target - product.terms.payout(best))
+  best = best_paying(product.listing, permitted)
+  :out_of_reach(best, product.target - product.listing.leaves(best))
 }
 
 pub fn dips_to_mark(market: Marketplace, product: Product, ignored_loss: Rupiah) -> List<Dip> {
@@ -67,16 +67,16 @@ pub fn dips_to_mark(market: Marketplace, product: Product, ignored_loss: Rupiah)
       and dip.peak < dip.first <= dip.bottom <= dip.last
       and every price: Rupiah {
         if is_permitted(market, product, price) and dip.first <= price <= dip.last {
-          product.terms.payout(dip.bottom)
-            <= product.terms.payout(price)
-            < product.terms.payout(dip.peak)
+          product.listing.leaves(dip.bottom)
+            <= product.listing.leaves(price)
+            < product.listing.leaves(dip.peak)
         }
       }
   }
 
   // Smaller dips are left out, as the report says.
   claim every dip in result {
-    product.terms.payout(dip.peak) - product.terms.payout(dip.bottom) > ignored_loss
+    product.listing.leaves(dip.peak) - product.listing.leaves(dip.bottom) > ignored_loss
   }
 
   // Each price that loses more than `ignored_loss` is marked.
@@ -84,11 +84,11 @@ pub fn dips_to_mark(market: Marketplace, product: Product, ignored_loss: Rupiah)
     if is_permitted(market, product, price)
         and is_permitted(market, product, lower)
         and lower < price
-        and product.terms.payout(lower) - product.terms.payout(price) > ignored_loss {
+        and product.listing.leaves(lower) - product.listing.leaves(price) > ignored_loss {
       any dip in result { dip.first <= price <= dip.last }
     }
   }
 
   permitted = permitted_prices(market, product) else return []
-  dips.find(product.terms, permitted, ignored_loss)
+  dips.find(product.listing, permitted, ignored_loss)
 }

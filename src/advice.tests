@@ -1,4 +1,5 @@
-import ./samples { kopi, market }
+import ./orders { Listing }
+import ./samples { coffee, kopi, market, singly }
 
 test "a ceiling that's just high enough is the price" {
   expect advise(market, kopi(target: 95_000, ceiling: 103_300)) == :charge(103_300)
@@ -17,4 +18,11 @@ test "a ceiling may permit no price at all" {
   product = kopi(target: 1, ceiling: each(0, 949, 999))
   expect advise(market, product) == :nothing_permitted
   expect dips_to_mark(market, product, 0) == []
+}
+
+test "the price holds for the worst order" {
+  product = Product { ..kopi(target: 70_000, ceiling: 100_000), listing: singly(coffee) }
+  expect advise(market, product) == :charge(77_700)
+  up_to_three = Product { ..product, listing: Listing { terms: coffee, max_units: 3 } }
+  expect advise(market, up_to_three) == :charge(85_600)
 }

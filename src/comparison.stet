@@ -40,7 +40,7 @@ pub fn Comparison.new(market: Marketplace, product: Product, ignored_loss: Rupia
   // The old routine has confirmed each payout that's shown, and the one just under a suggestion.
   claim if succeeds {
     any confirm(terms, prices) returned _ {
-      terms == product.terms and every price: Rupiah {
+      terms == product.listing.terms and every price: Rupiah {
         if result.shows_payout_at(price) or is_just_under(market, product, result.advice, price) {
           prices.has(price)
         }
@@ -59,17 +59,19 @@ pub fn Comparison.new(market: Marketplace, product: Product, ignored_loss: Rupia
 
   claim if succeeds {
     any Legacy.payouts(terms, prices) returned payouts {
-      terms == product.terms and prices == [result.old_price] and payouts == [result.old_payout]
+      terms == product.listing.terms
+        and prices == [result.old_price]
+        and payouts == [result.old_payout]
     }
   }
 
   advised = advise(market, product)
   marked = dips_to_mark(market, product, ignored_loss)
-  confirm(product.terms, key_prices(market, advised, marked))
+  confirm(product.listing.terms, key_prices(market, advised, marked))
 
   old_price =
     Legacy.suggest_price(product.target, market.markup_percent, market.price_step, market.min_price)
-  old_payout = Legacy.payouts(product.terms, [old_price])[0]
+  old_payout = Legacy.payouts(product.listing.terms, [old_price])[0]
   Comparison { product, old_price, old_payout, advice: advised, dips: marked }
 }
 

@@ -1,5 +1,6 @@
 // Finds the ranges of prices where charging more leaves the merchant with less.
-import ./fees { Rupiah, Terms }
+import ./fees { Rupiah }
+import ./orders { Listing }
 import ./prices { Prices }
 import ./search { best_paying, lowest_meeting, worst_paying }
 
@@ -9,7 +10,7 @@ pub data Dip { peak: Rupiah, first: Rupiah, bottom: Rupiah, last: Rupiah }
 
 pub fn Dip.covers(self, price: Int) -> Bool { @first <= price <= @last }
 
-pub spec fn Dip.is_real(self, terms: Terms, prices: Prices) -> Bool {
+pub spec fn Dip.is_real(self, listing: Listing, prices: Prices) -> Bool {
   prices.has(@peak)
     and prices.has(@first)
     and prices.has(@bottom)
@@ -17,7 +18,7 @@ pub spec fn Dip.is_real(self, terms: Terms, prices: Prices) -> Bool {
     and @peak < @first <= @bottom <= @last
     and every price: Rupiah {
       if prices.has(price) and @first <= price <= @last {
-        terms.payout(@bottom) <= terms.payout(price) < terms.payout(@peak)
+        listing.leaves(@bottom) <= listing.leaves(price) < listing.leaves(@peak)
       }
     }
 }
@@ -25,7 +26,7 @@ pub spec fn Dip.is_real(self, terms: Terms, prices: Prices) -> Bool {
 // The dips cover each price up to `limit` that a cheaper one beats by more than `ignored_loss`.
 pub spec fn marks_losses(
   dips: [Dip],
-  terms: Terms,
+  listing: Listing,
   prices: Prices,
   ignored_loss: Int,
   limit: Int,
@@ -34,20 +35,20 @@ pub spec fn marks_losses(
     if prices.has(cheaper)
         and prices.has(price)
         and cheaper < price <= limit
-        and terms.payout(cheaper) - terms.payout(price) > ignored_loss {
+        and listing.leaves(cheaper) - listing.leaves(price) > ignored_loss {
       any dip in dips { dip.first <= price <= dip.last }
     }
   }
 }
 
 // The dips that lose more than `ignored_loss`, cheapest first.
-pub fn find(terms: Terms, prices: Prices, ignored_loss: Rupiah) -> List<Dip> {
-  claim every dip in result { dip.is_real(terms, prices) }
+pub fn find(listing: Listing, prices: Prices, ignored_loss: Rupiah) -> List<Dip> {
+  claim every dip in result { dip.is_real(listing, prices) }
   claim every dip in result {
-    terms.payout(dip.peak) - terms.payout(dip.bottom) > ignored_loss
+    listing.leaves(dip.peak) - listing.leaves(dip.bottom) > ignored_loss
   }
 
-  claim marks_losses(result, terms, prices, ignored_loss, prices.last)
+  claim marks_losses(result, listing, prices, ignored_loss, prices.last)
   claim terminates
 
   var dips = List<Dip>(), rest = prices
@@ -56,19 +57,19 @@ pub fn find(terms: Terms, prices: Prices, ignored_loss: Rupiah) -> List<Dip> {
       rest.has(price) == (prices.has(price) and price >= rest.first)
     }
 
-    invariant is_record(terms, prices, rest.first)
-    invariant marks_losses(dips, terms, prices, ignored_loss, rest.first)
+    invariant is_record(listing, prices, rest.first)
+    invariant marks_losses(dips, listing, prices, ignored_loss, rest.first)
     decreases rest.last - rest.first
 
-    peak = best_paying(terms, steady_start(terms, rest, ignored_loss))
+    peak = best_paying(listing, steady_start(listing, rest, ignored_loss))
     if peak == rest.last { return dips }
 
     dearer = rest.above(peak)
-    recovery = lowest_meeting(terms, dearer, terms.payout(peak))
+    recovery = lowest_meeting(listing, dearer, listing.leaves(peak))
     if recovery != dearer.first {
       losing = if recovery is some(end) { dearer.up_to(end - 1) } else { dearer }
-      bottom = worst_paying(terms, losing)
-      if terms.payout(peak) - terms.payout(bottom) > ignored_loss {
+      bottom = worst_paying(listing, losing)
+      if listing.leaves(peak) - listing.leaves(bottom) > ignored_loss {
         dips.push(Dip { peak, first: losing.first, bottom, last: losing.last })
       }
     }
@@ -79,27 +80,26 @@ pub fn find(terms: Terms, prices: Prices, ignored_loss: Rupiah) -> List<Dip> {
 }
 
 // No cheaper price leaves more than this one.
-spec fn is_record(terms: Terms, prices: Prices, price: Rupiah) -> Bool {
+spec fn is_record(listing: Listing, prices: Prices, price: Rupiah) -> Bool {
   every cheaper: Rupiah {
-    if prices.has(cheaper) and cheaper <= price { terms.payout(cheaper) <= terms.payout(price) }
+    if prices.has(cheaper) and cheaper <= price { listing.leaves(cheaper) <= listing.leaves(price) }
   }
 }
 
-// Some of the cheapest prices, over which the payout never falls by more than `loss`.
-fn steady_start(terms: Terms, prices: Prices, loss: Rupiah) -> Prices {
+// Some of the cheapest prices, over which what's left never falls by more than `loss`.
+fn steady_start(listing: Listing, prices: Prices, loss: Rupiah) -> Prices {
   claim every price: Rupiah {
     result.has(price) == (prices.has(price) and price <= result.last)
   }
 
-  claim terms.falls_at_most(prices.first, result.last, loss)
+  claim listing.falls_at_most(prices.first, result.last, loss)
 
   var end = prices.first
   while end < prices.last {
     decreases prices.last - end
 
     twice_as_far = min(end + (end - prices.first) + 1, prices.last)
-    fall = terms.max_fall(prices.first, twice_as_far) else break
-    if fall > loss { break }
+    if not listing.is_steady(prices.first, twice_as_far, loss) { break }
     end = twice_as_far
   }
 

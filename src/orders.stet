@@ -46,3 +46,60 @@ spec fn is_worse(order: Order, other: Order) -> Bool {
 
 // What the merchant is sure to keep for each unit.
 pub fn Listing.leaves(self, price: Rupiah) -> Int { @worst_order(price).per_unit() }
+
+// The three tests below let a search skip the prices from `low` to `high`. Each is false when it
+// can't tell. They bound each size of order separately, so that the rounding of one that's far from
+// the worst can't make a search try every price.
+
+// Each price leaves less than `amount`. One size of order is enough to show that.
+pub fn Listing.stays_below(self, low: Rupiah, high: Rupiah, amount: Int) -> Bool {
+  claim if result {
+    every price in low..=high { @leaves(price) < amount }
+  }
+
+  claim if low == high { result == (@leaves(low) < amount) }
+
+  for units in @min_units..@max_units + 1 {
+    fall = @terms.max_fall(low * units, high * units) else continue
+    most = Order { units, payout: @terms.payout(high * units) + fall }
+    if most.per_unit() < amount { return true }
+  }
+
+  false
+}
+
+// Each price leaves `amount` or more.
+pub fn Listing.stays_at_least(self, low: Rupiah, high: Rupiah, amount: Int) -> Bool {
+  claim if result {
+    every price in low..=high { @leaves(price) >= amount }
+  }
+
+  claim if low == high { result == (@leaves(low) >= amount) }
+
+  for units in @min_units..@max_units + 1 {
+    fall = @terms.max_fall(low * units, high * units) else return false
+    least = Order { units, payout: @terms.payout(low * units) - fall }
+    if least.per_unit() < amount { return false }
+  }
+
+  true
+}
+
+// No price from `low` to `high` leaves more than `loss` below what a cheaper one of them does.
+pub spec fn Listing.falls_at_most(self, low: Rupiah, high: Rupiah, loss: Int) -> Bool {
+  every cheaper in low..=high {
+    every dearer in cheaper..=high { @leaves(dearer) >= @leaves(cheaper) - loss }
+  }
+}
+
+// What's left never falls by more than `loss` as the price rises.
+pub fn Listing.is_steady(self, low: Rupiah, high: Rupiah, loss: Rupiah) -> Bool {
+  claim if result { @falls_at_most(low, high, loss) }
+
+  for units in @min_units..@max_units + 1 {
+    fall = @terms.max_fall(low * units, high * units) else return false
+    if fall > loss { return false }
+  }
+
+  true
+}

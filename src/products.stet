@@ -3,8 +3,9 @@ import csv
 import unicode
 import ./fees { Rupiah, Terms, max_rupiah, no_fee, no_voucher, rates_leave_a_share }
 import ./marketplace { Marketplace }
+import ./orders { Listing }
 
-pub data Product { name: Text, target: Rupiah, ceiling: Rupiah, terms: Terms }
+pub data Product { name: Text, target: Rupiah, ceiling: Rupiah, listing: Listing }
 
 pub data BadRow { line: Int, problem: Text }
 
@@ -104,7 +105,8 @@ fn Row.product(self, market: Marketplace, line: Int) -> Product {
     fail BadRow { line, problem: "the top commission and shipping rates add up to 100% or more" }
   }
 
-  Product { name: @name, target, ceiling, terms: Terms { commission, shipping, voucher } }
+  listing = Listing { terms: Terms { commission, shipping, voucher } }
+  Product { name: @name, target, ceiling, listing }
 }
 
 // Moves to the next row that isn't blank, if there is one.

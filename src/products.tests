@@ -1,5 +1,5 @@
 import ./fees { Band, Fee, Voucher }
-import ./samples { cliff }
+import ./samples { cliff, singly }
 
 const free_shipping = Fee { bands: [Band { percent: 4 }] }
 const five_off = Voucher { flat: 5_000 }
@@ -15,12 +15,12 @@ const market = Marketplace {
 }
 
 const header = "name,target,ceiling,category,shipping,voucher\n"
-const kopi = Product { name: "Kopi", target: 85_000, ceiling: 99_000, terms: cliff }
+const kopi = Product { name: "Kopi", target: 85_000, ceiling: 99_000, listing: singly(cliff) }
 
 test "a row's names are looked up, and shipping and voucher may be empty" {
   terms = Terms { ..cliff, shipping: free_shipping, voucher: five_off }
   expect parse("{header}Kopi,85000,99000,food,,\nKopi,85000,99000,food,free,FIVE\n", market)
-    == [kopi, Product { ..kopi, terms }]
+    == [kopi, Product { ..kopi, listing: singly(terms) }]
 }
 
 test "a spreadsheet's file is read" {
@@ -113,8 +113,8 @@ test "rates that take the whole price are refused" {
 test "rates that leave anything at all are accepted" {
   steep = Fee { bands: [Band { percent: 95.99 }] }
   steep_market = Marketplace { ..market, commission: Map.of_pairs([("food", steep)]) }
-  expect parse("{header}Kopi,85000,99000,food,free,", steep_market)
-    == [Product { ..kopi, terms: Terms { commission: steep, shipping: free_shipping } }]
+  listing = singly(Terms { commission: steep, shipping: free_shipping })
+  expect parse("{header}Kopi,85000,99000,food,free,", steep_market) == [Product { ..kopi, listing }]
 }
 
 expect parse("{header},1,2,food,,", market) fails BadRow { line: 2, .. }

@@ -3,7 +3,7 @@ import printf
 import unicode
 import ./comparison { Comparison }
 import ./dips { Dip }
-import ./fees { Terms }
+import ./orders { Listing }
 
 // Indonesia marks thousands with a point, as in Rp1.250.
 fn grouped(number: Int) -> Text { number.with_commas().replace(",", ".") }
@@ -53,7 +53,7 @@ fn price_table(compared: Comparison) -> Text {
   ]
   if compared.advice is :charge(price) {
     change = against_old_price(price, compared.old_price)
-    rows.push(price_row(compared, "New price", price, compared.product.terms.payout(price), [
+    rows.push(price_row(compared, "New price", price, compared.product.listing.leaves(price), [
       change,
     ]))
   }
@@ -65,14 +65,15 @@ fn shortfall_line(compared: Comparison) -> Text {
   match compared.advice {
     :charge(_) => ""
     :out_of_reach(best, shortfall) => "  No price: {rupiah(shortfall)} short. "
-      + "The most you can keep within the ceiling is {rupiah(compared.product.terms.payout(best))}.\n"
+      + "The most you can keep within the ceiling is {rupiah(compared.product.listing.leaves(best))}.\n"
     :nothing_permitted => "  No price: {rupiah(compared.product.target)} short. "
       + "The ceiling is below the lowest price that can be listed.\n"
   }
 }
 
 fn dip_line(compared: Comparison, dip: Dip) -> Text {
-  loss = rupiah(compared.product.terms.payout(dip.peak) - compared.product.terms.payout(dip.bottom))
+  loss =
+    rupiah(compared.product.listing.leaves(dip.peak) - compared.product.listing.leaves(dip.bottom))
   effect = if dip.first == dip.last {
     "{rupiah(dip.first)} leaves {loss}"
   } else {
@@ -84,8 +85,8 @@ fn dip_line(compared: Comparison, dip: Dip) -> Text {
 
 fn section(compared: Comparison) -> Text {
   // The copy is asked only for payouts that the old routine has confirmed.
-  claim before Terms.payout(terms, price) {
-    terms == compared.product.terms and compared.shows_payout_at(price)
+  claim before Listing.leaves(listing, price) {
+    listing == compared.product.listing and compared.shows_payout_at(price)
   }
 
   name = printf.replace_control_chars(compared.product.name)

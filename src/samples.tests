@@ -55,6 +55,8 @@ pub fn Sample.listing(self, sizes: Sizes) -> Listing {
   Listing { terms: @terms(), min_units, max_units: min_units + sizes.more }
 }
 
+pub fn singly(terms: Terms) -> Listing { Listing { terms } }
+
 // What each price leaves, from putting each allowed order through the old routine.
 pub fn left_by_old_routine(listing: Listing, prices: [Int]) -> List<Int> {
   var least = prices.map(_ => Int.max_value())
@@ -112,5 +114,5 @@ pub const market = Marketplace {
 }
 
 pub fn kopi(target: Int, ceiling: Int) -> Product {
-  Product { name: "Kopi", target, ceiling, terms: cliff }
+  Product { name: "Kopi", target, ceiling, listing: singly(cliff) }
 }
