@@ -2,20 +2,22 @@
 // payouts, so a Comparison is made only if it agrees at each price that the advice rests on.
 import ./advice { Advice, advise, dips_to_mark, is_permitted }
 import ./dips { Dip }
-import ./fees { Rupiah, Terms }
+import ./fees { Rupiah, Terms, Total }
 import ./legacy { Legacy }
 import ./marketplace { Marketplace }
+import ./orders { Listing, Order, Units, is_worse }
 import ./products { Product }
 
 pub type Comparison {
   pub readonly product: Product,
   pub readonly old_price: Int,
-  pub readonly old_payout: Int,
+  pub readonly old_order: Order,  // the worst at the old price
   pub readonly advice: Advice,
   pub readonly dips: List<Dip>,
 }
 
-pub data Disagreement { price: Rupiah, old_payout: Int, our_payout: Int }
+// `price` is for a whole order.
+pub data Disagreement { price: Total, old_payout: Int, our_payout: Int }
 
 // The prices whose payouts the report may work out for itself.
 pub spec fn Comparison.shows_payout_at(self, price: Rupiah) -> Bool {
@@ -37,10 +39,11 @@ pub fn Comparison.new(market: Marketplace, product: Product, ignored_loss: Rupia
       and result.dips == dips_to_mark(market, product, ignored_loss)
   }
 
-  // The old routine has confirmed each payout that's shown, and the one just under a suggestion.
+  // The old routine has confirmed every order at each price that's shown, and just under a
+  // suggestion.
   claim if succeeds {
-    any confirm(terms, prices) returned _ {
-      terms == product.listing.terms and every price: Rupiah {
+    any confirm_orders(listing, prices) returned _ {
+      listing == product.listing and every price: Rupiah {
         if result.shows_payout_at(price) or is_just_under(market, product, result.advice, price) {
           prices.has(price)
         }
@@ -48,7 +51,7 @@ pub fn Comparison.new(market: Marketplace, product: Product, ignored_loss: Rupia
     }
   }
 
-  // The old price and its payout are the old module's own.
+  // The old price and its worst order are the old module's own.
   claim if succeeds {
     any Legacy.suggest_price(target, markup, step, minimum) returned price {
       (target, markup) == (product.target, market.markup_percent)
@@ -58,21 +61,42 @@ pub fn Comparison.new(market: Marketplace, product: Product, ignored_loss: Rupia
   }
 
   claim if succeeds {
-    any Legacy.payouts(terms, prices) returned payouts {
-      terms == product.listing.terms
-        and prices == [result.old_price]
-        and payouts == [result.old_payout]
+    any old_worst_order(listing, price) returned order {
+      listing == product.listing and price == result.old_price and order == result.old_order
     }
   }
 
   advised = advise(market, product)
   marked = dips_to_mark(market, product, ignored_loss)
-  confirm(product.listing.terms, key_prices(market, advised, marked))
+  confirm_orders(product.listing, key_prices(market, advised, marked))
 
   old_price =
     Legacy.suggest_price(product.target, market.markup_percent, market.price_step, market.min_price)
-  old_payout = Legacy.payouts(product.listing.terms, [old_price])[0]
-  Comparison { product, old_price, old_payout, advice: advised, dips: marked }
+  old_order = old_worst_order(product.listing, old_price)
+  Comparison { product, old_price, old_order, advice: advised, dips: marked }
+}
+
+// The old price can be far above a trillion, so only the old routine works out its orders.
+fn old_worst_order(listing: Listing, price: Int) -> Order {
+  claim if succeeds {
+    any Legacy.payouts(terms, totals) returned payouts {
+      terms == listing.terms
+        and listing.allows(result.units)
+        and result.payout == payouts[result.units - listing.min_units]
+        and every units: Units {
+          if listing.allows(units) {
+            totals[units - listing.min_units] == price * units
+              and not is_worse(Order { units, payout: payouts[units - listing.min_units] }, result)
+          }
+        }
+    }
+  }
+
+  count = listing.max_units - listing.min_units + 1
+  totals = List.filled_by(count, at => price * (listing.min_units + at))
+  payouts = Legacy.payouts(listing.terms, totals)
+  orders = List.filled_by(count, at => Order { units: listing.min_units + at, payout: payouts[at] })
+  orders.min_by(order => order.per_unit()) else panic("a listing allows some order")
 }
 
 // Each price whose payout the report uses, and the permitted price just under the suggested one.
@@ -98,7 +122,25 @@ fn key_prices(market: Marketplace, advised: Advice, marked: [Dip]) -> List<Rupia
   prices + marked.map(dip => dip.peak) + marked.map(dip => dip.bottom)
 }
 
-fn confirm(terms: Terms, prices: [Rupiah]) {
+// Any size of order could be the worst if the copy were wrong about it, so each is confirmed. They
+// go one at a time, since --all-dips can give millions of prices.
+fn confirm_orders(listing: Listing, prices: [Rupiah]) {
+  claim if succeeds {
+    every units in listing.min_units..=listing.max_units {
+      any confirm(terms, totals) returned _ {
+        terms == listing.terms
+          and totals.size == prices.size
+          and every at, price in prices { totals[at] == price * units }
+      }
+    }
+  }
+
+  for units in listing.min_units..listing.max_units + 1 {
+    confirm(listing.terms, prices.map(price => Total(price * units)))
+  }
+}
+
+fn confirm(terms: Terms, prices: [Total]) {
   // It returns only if the old routine was asked about these very prices, and agreed at each.
   claim if succeeds {
     any Legacy.payouts(asked_terms, asked) returned payouts {

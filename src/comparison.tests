@@ -1,9 +1,9 @@
 import ./marketplace { Marketplace }
-import ./samples { kopi, market }
+import ./samples { coffee, kopi, market }
 
 test "the old price and its payout come from Python" {
   compared = Comparison(market, kopi(target: 88_000, ceiling: 150_000), 1)
-  expect compared.old_price == 101_200 and compared.old_payout == 93_104
+  expect compared.old_price == 101_200 and compared.old_order == Order { units: 1, payout: 93_104 }
   expect compared.advice == :charge(92_700)
   expect Legacy.payouts.calls[0].args.prices == [92_700, 92_600, 99_900, 100_000]
 }
@@ -41,4 +41,33 @@ test "a shortfall is confirmed too" {
     old_payout: 47_499,
     our_payout: 47_500,
   }
+}
+
+const up_to_three = Product {
+  name: "Kopi",
+  target: 70_000,
+  ceiling: 100_000,
+  listing: Listing { terms: coffee, max_units: 3 },
+}
+
+test "the old price's worst order is picked from the old routine's payouts" {
+  expect old_worst_order(up_to_three.listing, 80_500) == Order { units: 2, payout: 131_696 }
+  expect Legacy.payouts.calls[0].args.prices == [80_500, 161_000, 241_500]
+
+  // Two units and three both leave Rp4 each, once that's rounded down.
+  Legacy.payouts.answer_next([5, 9, 12])
+  expect old_worst_order(up_to_three.listing, 80_500) == Order { units: 2, payout: 9 }
+}
+
+test "there's no advice if the old routine differs on any size of order, even one that's not worst" {
+  expect Comparison(market, up_to_three, 1).advice == :charge(85_600)
+  prices = copy Legacy.payouts.calls[0].args.prices
+  wrong_units = each(1..=3)
+  for units in 1..=wrong_units {
+    var payouts = prices.map(price => coffee.payout(price * units))
+    if units == wrong_units { payouts[0] += 1 }
+    Legacy.payouts.answer_next(payouts)
+  }
+
+  expect Comparison(market, up_to_three, 1) fails Disagreement { price: 85_600 * wrong_units, .. }
 }

@@ -39,7 +39,7 @@ pub fn Listing.worst_order(self, price: Rupiah) -> Order {
   worst
 }
 
-spec fn is_worse(order: Order, other: Order) -> Bool {
+pub spec fn is_worse(order: Order, other: Order) -> Bool {
   order.per_unit() < other.per_unit()
     or (order.per_unit() == other.per_unit() and order.units < other.units)
 }

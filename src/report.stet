@@ -49,7 +49,7 @@ fn old_price_warnings(compared: Comparison) -> List<Text> {
 fn price_table(compared: Comparison) -> Text {
   warnings = old_price_warnings(compared)
   var rows: List<List<Text>> = [
-    price_row(compared, "Old price", compared.old_price, compared.old_payout, warnings),
+    price_row(compared, "Old price", compared.old_price, compared.old_order.per_unit(), warnings),
   ]
   if compared.advice is :charge(price) {
     change = against_old_price(price, compared.old_price)
@@ -98,7 +98,7 @@ fn section(compared: Comparison) -> Text {
 
 fn summary(comparisons: [Comparison], ignored_loss: Int) -> Text {
   priced = comparisons.count(compared => compared.advice is :charge(_))
-  missed = comparisons.count(compared => compared.old_payout < compared.product.target)
+  missed = comparisons.count(compared => compared.old_order.per_unit() < compared.product.target)
   var text = "Products priced: {grouped(priced)} of {grouped(comparisons.size)}. "
     + "Old prices that fall short: {grouped(missed)}.\n"
   if ignored_loss > 0 {
