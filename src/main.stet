@@ -13,8 +13,9 @@ import ./report
 // markup's price.
 data Options {
   marketplace: cli.File,  // the fees and vouchers, as JSON
-  products: cli.File,     // a CSV of name, target, ceiling, category, shipping and voucher
-  all_dips: Bool,         // also list dips of Rp1, which can be slow under a high ceiling
+  // a CSV of name, target, ceiling, category, shipping, voucher, and any min_units and max_units
+  products: cli.File,
+  all_dips: Bool,  // also list dips of Rp1, which can be slow under a high ceiling
 }
 
 Options is cli.Cli { marketplace as "MARKETPLACE", products as "PRODUCTS" }

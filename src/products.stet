@@ -1,9 +1,9 @@
 // Reads the merchant's products from CSV, and looks up the terms that each is sold on.
 import csv
 import unicode
-import ./fees { Rupiah, Terms, max_rupiah, no_fee, no_voucher, rates_leave_a_share }
+import ./fees { Rupiah, Terms, max_rupiah, most_units, no_fee, no_voucher, rates_leave_a_share }
 import ./marketplace { Marketplace }
-import ./orders { Listing }
+import ./orders { Listing, Units }
 
 pub data Product { name: Text, target: Rupiah, ceiling: Rupiah, listing: Listing }
 
@@ -17,7 +17,16 @@ const columns: List<Text> = ["name", "target", "ceiling", "category", "shipping"
 const separators: List<csv.Separator> = [',', ';', '\t', '|']
 
 // The amounts are text because a CSV number would take 85.000, Indonesian for 85 thousand, as 85.
-data Row { name: Str, target: Str, ceiling: Str, category: Str, shipping: Str, voucher: Str }
+data Row {
+  name: Str,
+  target: Str,
+  ceiling: Str,
+  category: Str,
+  shipping: Str,
+  voucher: Str,
+  min_units: Str,
+  max_units: Str,
+}
 
 // How many cells each row has, and which of them holds each part of a Row.
 data Header {
@@ -28,6 +37,8 @@ data Header {
   category: Int,
   shipping: Int,
   voucher: Int,
+  min_units: Int?,
+  max_units: Int?,
 }
 
 // `is_blank` also counts zero-width characters, which `unicode.trim` would leave.
@@ -35,12 +46,16 @@ fn trimmed(cell: Str) -> Str {
   if cell.is_blank() { "" } else { unicode.trim(cell) }
 }
 
-fn find_column(names: [Text], column: Str, line: Int) -> Int {
+fn find_optional_column(names: [Text], column: Str, line: Int) -> Int? {
   if names.count(name => name == column) > 1 {
     fail BadRow { line, problem: "the header has more than one column \"{column}\"" }
   }
 
   names.find_where(name => name == column)
+}
+
+fn find_column(names: [Text], column: Str, line: Int) -> Int {
+  find_optional_column(names, column, line)
     else fail BadRow { line, problem: "the header has no column \"{column}\"" }
 }
 
@@ -56,6 +71,8 @@ fn Header.new(cells: [Text], line: Int) -> Header {
     category: find_column(names, "category", line),
     shipping: find_column(names, "shipping", line),
     voucher: find_column(names, "voucher", line),
+    min_units: find_optional_column(names, "min_units", line),
+    max_units: find_optional_column(names, "max_units", line),
   }
 }
 
@@ -71,6 +88,8 @@ fn Header.row(self, cells: [Text], line: Int) -> Row {
     category: trimmed(cells[@category]),
     shipping: trimmed(cells[@shipping]),
     voucher: trimmed(cells[@voucher]),
+    min_units: if @min_units is some(at) { trimmed(cells[at]) } else { "" },
+    max_units: if @max_units is some(at) { trimmed(cells[at]) } else { "" },
   }
 }
 
@@ -80,6 +99,35 @@ fn amount(cell: Str, column: Str, line: Int) -> Rupiah {
     line,
     problem: "the {column} has to be 0 to {max_rupiah} rupiah in plain digits, not \"{cell}\"",
   }
+}
+
+fn unit_count(cell: Str, column: Str, line: Int, if_empty: Units) -> Units {
+  if cell.is_empty() { return if_empty }
+  if cell.parse_digits(10) is some(number) and Units.of(number) is some(units) { return units }
+  fail BadRow {
+    line,
+    problem: "{column} has to be 1 to {most_units} in plain digits, not \"{cell}\"",
+  }
+}
+
+fn Row.order_sizes(self, ceiling: Rupiah, line: Int) -> (Units, Units) {
+  min_units = unit_count(@min_units, "min_units", line, if_empty: 1)
+  max_units = unit_count(@max_units, "max_units", line, if_empty: min_units)
+  if max_units < min_units {
+    fail BadRow {
+      line,
+      problem: "max_units is {max_units}, which is below the minimum of {min_units}",
+    }
+  }
+
+  if ceiling * max_units > max_rupiah {
+    fail BadRow {
+      line,
+      problem: "max_units is {max_units}, and the ceiling times that is above {max_rupiah} rupiah",
+    }
+  }
+
+  (min_units, max_units)
 }
 
 fn look_up<T: Copy>(entries: Map<Text, T>, name: Str, kind: Str, line: Int) -> T {
@@ -105,7 +153,8 @@ fn Row.product(self, market: Marketplace, line: Int) -> Product {
     fail BadRow { line, problem: "the top commission and shipping rates add up to 100% or more" }
   }
 
-  listing = Listing { terms: Terms { commission, shipping, voucher } }
+  (min_units, max_units) = @order_sizes(ceiling, line)
+  listing = Listing { terms: Terms { commission, shipping, voucher }, min_units, max_units }
   Product { name: @name, target, ceiling, listing }
 }
 

@@ -121,6 +121,53 @@ expect parse("{header},1,2,food,,", market) fails BadRow { line: 2, .. }
 expect parse("", market) fails BadRow { line: 1, .. }
 expect parse(header, market) == []
 
+// The smallest and largest order of a product that has these extra columns and cells.
+fn sizes_read(extra_columns: Str, cells: Str, ceiling: Int = 99_000) -> (Int, Int) {
+  text = "{header.trim()},{extra_columns}\nKopi,85000,{ceiling},food,,,{cells}"
+  listing = parse(text, market)[0].listing
+  (listing.min_units, listing.max_units)
+}
+
+test sizes_read {
+  "min_units,max_units", "2,100"         => (2, 100)
+  " MAX_Units ,Min_units", "\u{a0}7, 03" => (3, 7)
+  "min_units,max_units", "5,"            => (5, 5)
+  "min_units,max_units", " ,3"           => (1, 3)
+  "min_units,max_units", ","             => (1, 1)
+  "min_units", "100"                     => (100, 100)
+  "max_units", "3"                       => (1, 3)
+}
+
+test "a number of units that isn't 1 to 100 in plain digits is refused" {
+  column = each("min_units", "max_units")
+  cell = each("0", "101", "-1", "+2", "2.0", "1e1", "dua", "1 0", "99999999999999999999999")
+  expect sizes_read(column, cell) fails BadRow {
+    line: 2,
+    problem: "{column} has to be 1 to 100 in plain digits, not \"{cell}\"",
+  }
+}
+
+test "a maximum below the minimum is refused" {
+  expect sizes_read("min_units,max_units", "4,3") fails BadRow {
+    line: 2,
+    problem: "max_units is 3, which is below the minimum of 4",
+  }
+}
+
+test "the largest order may come to a trillion and no more, whichever column sets it" {
+  column = each("min_units", "max_units")
+  expect sizes_read(column, "2", ceiling: 500_000_000_000).1 == 2
+  expect sizes_read(column, "2", ceiling: 500_000_000_001) fails BadRow {
+    line: 2,
+    problem: "max_units is 2, and the ceiling times that is above 1000000000000 rupiah",
+  }
+}
+
+test "a column of units can't be given twice" {
+  column = each("min_units", "max_units")
+  expect sizes_read("{column},{column}", "2,2") fails BadRow { line: 1, .. }
+}
+
 // What a person might type in a cell: some lines, each of words with one mark between them.
 type Mark = Char where it is ',' | ';' | '\t' | '|' | '"' | ' '
 type Few = Int where 0 <= it <= 9
