@@ -3,7 +3,7 @@ import printf
 import unicode
 import ./comparison { Comparison }
 import ./dips { Dip }
-import ./orders { Listing }
+import ./orders { Listing, Order }
 
 // Indonesia marks thousands with a point, as in Rp1.250.
 fn grouped(number: Int) -> Text { number.with_commas().replace(",", ".") }
@@ -61,6 +61,21 @@ fn price_table(compared: Comparison) -> Text {
   unicode.format_table(rows, [:left, :right, :left, :right])
 }
 
+fn worst_order_line(which_price: Str, order: Order) -> Text {
+  units = order.units.with_noun("unit leaves", "units leave")
+  "  Worst order at the {which_price} price: {units} {rupiah(order.payout)}\n"
+}
+
+fn worst_order_lines(compared: Comparison) -> Text {
+  if compared.product.listing.max_units == 1 { return "" }
+  var text = worst_order_line("old", compared.old_order)
+  if compared.advice is :charge(price) {
+    text.add(worst_order_line("new", compared.product.listing.worst_order(price)))
+  }
+
+  text
+}
+
 fn shortfall_line(compared: Comparison) -> Text {
   match compared.advice {
     :charge(_) => ""
@@ -83,15 +98,23 @@ fn dip_line(compared: Comparison, dip: Dip) -> Text {
   "  ! Dip: charging {effect} less than charging {rupiah(dip.peak)}\n"
 }
 
+fn order_sizes(listing: Listing) -> Text {
+  if listing.max_units == 1 { return "" }
+  if listing.min_units == listing.max_units { return ", orders of {listing.max_units} units" }
+  ", orders of {listing.min_units} to {listing.max_units} units"
+}
+
 fn section(compared: Comparison) -> Text {
   // The copy is asked only for payouts that the old routine has confirmed.
-  claim before Listing.leaves(listing, price) {
+  claim before Listing.worst_order(listing, price) {
     listing == compared.product.listing and compared.shows_payout_at(price)
   }
 
   name = printf.replace_control_chars(compared.product.name)
-  "{name}: target {rupiah(compared.product.target)}, ceiling {rupiah(compared.product.ceiling)}\n"
+  "{name}: target {rupiah(compared.product.target)}, ceiling {rupiah(compared.product.ceiling)}"
+    + "{order_sizes(compared.product.listing)}\n"
     + price_table(compared)
+    + worst_order_lines(compared)
     + shortfall_line(compared)
     + compared.dips.map(dip => dip_line(compared, dip)).join("")
 }
