@@ -4,11 +4,11 @@ import ./fees { Rupiah }
 import ./marketplace { Marketplace }
 import ./prices { Prices }
 import ./products { Product }
-import ./search { best_paying, lowest_meeting }
+import ./search { Limit, best_paying, highest_limit, lowest_meeting }
 
 pub type Advice =
   | charge(price: Rupiah)
-  | out_of_reach(best: Rupiah, shortfall: Int)
+  | out_of_reach(best: Rupiah, shortfall: Int, limit: Limit?)
   | nothing_permitted
 
 pub spec fn is_permitted(market: Marketplace, product: Product, price: Int) -> Bool {
@@ -28,7 +28,7 @@ pub fn advise(market: Marketplace, product: Product) -> Advice {
     :charge(price) => will_do(market, product, price) and every lower: Rupiah {
       if lower < price { not will_do(market, product, lower) }
     }
-    :out_of_reach(best, shortfall) => shortfall > 0
+    :out_of_reach(best, shortfall, _) => shortfall > 0
       and is_permitted(market, product, best)
       and product.listing.leaves(best) + shortfall == product.target
       and every price: Rupiah {
@@ -54,7 +54,24 @@ pub fn advise(market: Marketplace, product: Product) -> Advice {
   }
 
   best = best_paying(product.listing, permitted)
-  :out_of_reach(best, product.target - product.listing.leaves(best))
+  limit = highest_limit(product.listing, permitted, product.target)
+  :out_of_reach(best, product.target - product.listing.leaves(best), limit)
+}
+
+// If the merchant enters the limit that's named, there's a price. With any higher maximum there's
+// none, and if no limit is named, no maximum gives one.
+pub proof fn limit_is_the_highest_with_a_price(
+  market: Marketplace,
+  product: Product,
+  other: Product,
+) {
+  require other.target == product.target and other.ceiling == product.ceiling
+  require other.listing.terms == product.listing.terms
+  require other.listing.min_units == product.listing.min_units
+  claim if advise(market, product) is :out_of_reach(_, _, limit) {
+    (advise(market, other) is :charge(_))
+      == (limit is some(named) and other.listing.max_units <= named.max_units)
+  }
 }
 
 pub fn dips_to_mark(market: Marketplace, product: Product, ignored_loss: Rupiah) -> List<Dip> {

@@ -19,9 +19,10 @@ pub type Comparison {
 // `price` is for a whole order.
 pub data Disagreement { price: Total, old_payout: Int, our_payout: Int }
 
-// The prices whose payouts the report may work out for itself.
+// The prices whose payouts are behind the report's figures, apart from the old price.
 pub spec fn Comparison.shows_payout_at(self, price: Rupiah) -> Bool {
-  (@advice is :charge(advised) | :out_of_reach(advised, _) and price == advised)
+  (@advice is :charge(advised) | :out_of_reach(advised, _, _) and price == advised)
+    or (@advice is :out_of_reach(_, _, some(limit)) and price == limit.price)
     or any dip in @dips { price == dip.peak or price == dip.bottom }
 }
 
@@ -101,7 +102,8 @@ fn old_worst_order(listing: Listing, price: Int) -> Order {
 
 // Each price whose payout the report uses, and the permitted price just under the suggested one.
 fn key_prices(market: Marketplace, advised: Advice, marked: [Dip]) -> List<Rupiah> {
-  claim if advised is :charge(price) | :out_of_reach(price, _) { result.has(price) }
+  claim if advised is :charge(price) | :out_of_reach(price, _, _) { result.has(price) }
+  claim if advised is :out_of_reach(_, _, some(limit)) { result.has(limit.price) }
   claim if advised is :charge(price) and price - market.price_step >= market.min_price {
     result.has(price - market.price_step)
   }
@@ -115,7 +117,10 @@ fn key_prices(market: Marketplace, advised: Advice, marked: [Dip]) -> List<Rupia
       under = price - market.price_step
       if under >= market.min_price { prices.push(under) }
     }
-    :out_of_reach(best, _) => prices.push(best)
+    :out_of_reach(best, _, limit) => {
+      prices.push(best)
+      if limit is some(named) { prices.push(named.price) }
+    }
     :nothing_permitted => {}
   }
 

@@ -71,3 +71,9 @@ test "there's no advice if the old routine differs on any size of order, even on
 
   expect Comparison(market, up_to_three, 1) fails Disagreement { price: 85_600 * wrong_units, .. }
 }
+
+test "the price that a limit would give is confirmed too" {
+  advised = Comparison(market, Product { ..up_to_three, ceiling: 80_000 }, 1).advice
+  expect advised is :out_of_reach(_, _, some(limit)) and limit.price == 77_700
+  expect Legacy.payouts.calls[0].args.prices.has(77_700)
+}

@@ -279,3 +279,50 @@ test "the largest order at the largest old price has an exact payout" {
   expect keeps_sheet(market, sheet) == 0
   expect Stdout.out.contains("old price: 100 units leave Rp999.999.989.999.000.000\n")
 }
+
+test "with no price, the highest limit on orders that would give one is named" {
+  sheet = """
+    name,target,ceiling,category,shipping,voucher,min_units,max_units
+    Kopi Toraja,70000,80000,food,gratis-ongkir,HEMAT10,,3
+    Kopi Bali,50000,58000,food,gratis-ongkir,HEMAT10,1,5
+    Kopi Bali grosir,50000,58000,food,gratis-ongkir,HEMAT10,3,5
+    Permen,400,900,food,,,2,100
+    """
+
+  expect keeps_sheet(sample_market, sheet) == 0
+  expect Stdout.out == """
+    Kopi Toraja: target Rp70.000, ceiling Rp80.000, orders of 1 to 3 units
+      Old price  Rp80.500  leaves  Rp65.848  Rp4.152 short; above the ceiling
+      Worst order at the old price: 2 units leave Rp131.696
+      No price: Rp4.565 short. The most you can keep within the ceiling is Rp65.435.
+      Limiting orders to 1 unit would reach the target.
+      ! Dip: charging Rp30.000 to Rp30.500 leaves up to Rp533 less than charging Rp29.900
+      ! Dip: charging Rp50.000 to Rp54.400 leaves up to Rp3.663 less than charging Rp49.900
+      ! Dip: charging Rp75.000 to Rp76.000 leaves up to Rp881 less than charging Rp74.900
+
+    Kopi Bali: target Rp50.000, ceiling Rp58.000, orders of 1 to 5 units
+      Old price  Rp57.500  leaves  Rp47.064  Rp2.936 short
+      Worst order at the old price: 3 units leave Rp141.192
+      No price: Rp2.524 short. The most you can keep within the ceiling is Rp47.476.
+      Limiting orders to 2 units would reach the target.
+      ! Dip: charging Rp30.000 to Rp32.700 leaves up to Rp2.286 less than charging Rp29.900
+      ! Dip: charging Rp50.000 leaves Rp22 less than charging Rp49.900
+
+    Kopi Bali grosir: target Rp50.000, ceiling Rp58.000, orders of 3 to 5 units
+      Old price  Rp57.500  leaves  Rp47.064  Rp2.936 short
+      Worst order at the old price: 3 units leave Rp141.192
+      No price: Rp2.524 short. The most you can keep within the ceiling is Rp47.476.
+      ! Dip: charging Rp10.000 leaves Rp12 less than charging Rp9.900
+      ! Dip: charging Rp30.000 to Rp33.000 leaves up to Rp2.494 less than charging Rp29.900
+      ! Dip: charging Rp50.000 leaves Rp22 less than charging Rp49.900
+
+    Permen: target Rp400, ceiling Rp900, orders of 2 to 100 units
+      Old price  Rp1.000  leaves  Rp332  Rp68 short; above the ceiling
+      Worst order at the old price: 2 units leave Rp665
+      No price: Rp400 short. The ceiling is below the lowest price that can be listed.
+
+    Products priced: 0 of 4. Old prices that fall short: 4.
+    Dips of only Rp1 are left out. --all-dips lists them.
+
+    """
+}

@@ -19,6 +19,12 @@ pub fn Order.per_unit(self) -> Int {
 
 pub spec fn Listing.allows(self, units: Int) -> Bool { @min_units <= units <= @max_units }
 
+pub fn Listing.limited_to(self, max_units: Units) -> Listing {
+  require max_units >= @min_units
+
+  Listing { ..self, max_units }
+}
+
 pub fn Listing.order(self, price: Rupiah, units: Units) -> Order {
   Order { units, payout: @terms.payout(price * units) }
 }

@@ -79,11 +79,16 @@ fn worst_order_lines(compared: Comparison) -> Text {
 fn shortfall_line(compared: Comparison) -> Text {
   match compared.advice {
     :charge(_) => ""
-    :out_of_reach(best, shortfall) => "  No price: {rupiah(shortfall)} short. "
+    :out_of_reach(best, shortfall, _) => "  No price: {rupiah(shortfall)} short. "
       + "The most you can keep within the ceiling is {rupiah(compared.product.listing.leaves(best))}.\n"
     :nothing_permitted => "  No price: {rupiah(compared.product.target)} short. "
       + "The ceiling is below the lowest price that can be listed.\n"
   }
+}
+
+fn limit_line(compared: Comparison) -> Text {
+  :out_of_reach(_, _, some(limit)) = compared.advice else return ""
+  "  Limiting orders to {limit.max_units.with_noun("unit")} would reach the target.\n"
 }
 
 fn dip_line(compared: Comparison, dip: Dip) -> Text {
@@ -116,6 +121,7 @@ fn section(compared: Comparison) -> Text {
     + price_table(compared)
     + worst_order_lines(compared)
     + shortfall_line(compared)
+    + limit_line(compared)
     + compared.dips.map(dip => dip_line(compared, dip)).join("")
 }
 

@@ -1,7 +1,7 @@
 // Searches over prices. What's left doesn't always rise with the price, so a plain bisection would
 // miss answers. These halve the prices too, but skip a half only when all of it is ruled out.
 import ./fees { Rupiah }
-import ./orders { Listing }
+import ./orders { Listing, Units }
 import ./prices { Prices }
 
 // The lowest of these prices that leaves `target` or more, if any does.
@@ -22,6 +22,44 @@ pub fn lowest_meeting(listing: Listing, prices: Prices, target: Int) -> Rupiah? 
   middle = prices.middle()
   lowest_meeting(listing, prices.up_to(middle), target)
     else lowest_meeting(listing, prices.above(middle), target)
+}
+
+// A maximum for orders, and a price that meets the target under it.
+pub data Limit { max_units: Units, price: Rupiah }
+
+// The highest maximum below the listing's own under which some price leaves `target`, if any.
+pub fn highest_limit(listing: Listing, prices: Prices, target: Int) -> Limit? {
+  claim if result is some(limit) {
+    listing.min_units <= limit.max_units < listing.max_units
+      and prices.has(limit.price)
+      and listing.limited_to(limit.max_units).leaves(limit.price) >= target
+  }
+
+  claim every units: Units, price: Rupiah {
+    if listing.min_units <= units < listing.max_units
+        and prices.has(price)
+        and listing.limited_to(units).leaves(price) >= target {
+      result is some(limit) and units <= limit.max_units
+    }
+  }
+
+  claim terminates
+
+  // Allowing one more size of order never leaves more, so the maximums can be bisected.
+  var found: Limit? = none, low = listing.min_units, high = listing.max_units
+  while low < high {
+    decreases high - low
+
+    middle = (low + high) / 2
+    if lowest_meeting(listing.limited_to(middle), prices, target) is some(price) {
+      found = Limit { max_units: middle, price }
+      low = middle + 1
+    } else {
+      high = middle
+    }
+  }
+
+  found
 }
 
 // The price that leaves the most. Of several that do, it's the highest.

@@ -59,3 +59,24 @@ test "the best price needn't be the ceiling" {
   expect best_paying(singly(cliff), prices_between(1, 102_000, step: 100)) == 99_900
   expect best_paying(singly(cliff), prices_between(1, max_rupiah)) == max_rupiah
 }
+
+test "the limit is the highest maximum at which the old routine has a price" (
+  sample: Sample,
+  sizes: Sizes,
+  limits: Limits,
+) {
+  listing = sample.listing(sizes)
+  maximums = List.filled_by(sizes.more + 1, more => listing.min_units + more)
+  most_left = maximums.map(max_units => {
+    left_by_old_routine(Listing { ..listing, max_units }, limits.list()).max()
+      else panic("there's a price")
+  })
+
+  // Each maximum's best figure is a target that it just meets, and one more is just out of reach.
+  for target in most_left.flat_map(most => [most, most + 1]) {
+    expected =
+      most_left[..sizes.more].find_last_where(most => most >= target).map(at => maximums[at])
+    expect highest_limit(listing, limits.prices(), target).map(limit => Int(limit.max_units))
+      == expected
+  }
+}
