@@ -61,7 +61,9 @@ pub fn find(listing: Listing, prices: Prices, ignored_loss: Rupiah) -> List<Dip>
     invariant marks_losses(dips, listing, prices, ignored_loss, rest.first)
     decreases rest.last - rest.first
 
-    peak = best_paying(listing, steady_start(listing, rest, ignored_loss))
+    // Where nothing is lost, the last price is the best. --all-dips can get here millions of times.
+    steady = steady_start(listing, rest, ignored_loss)
+    peak = if ignored_loss == 0 { steady.last } else { best_paying(listing, steady) }
     if peak == rest.last { return dips }
 
     dearer = rest.above(peak)
