@@ -59,7 +59,7 @@ test "the old price's worst order is picked from the old routine's payouts" {
   expect old_worst_order(up_to_three.listing, 80_500) == Order { units: 2, payout: 9 }
 }
 
-test "there's no advice if the old routine differs on any size of order, even one that's not worst" {
+test "there's no advice if the old routine differs on any size of order, worst or not" {
   expect Comparison(market, up_to_three, 1).advice == :charge(85_600)
   prices = copy Legacy.payouts.calls[0].args.prices
   wrong_units = each(1..=3)

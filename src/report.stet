@@ -80,7 +80,8 @@ fn shortfall_line(compared: Comparison) -> Text {
   match compared.advice {
     :charge(_) => ""
     :out_of_reach(best, shortfall, _) => "  No price: {rupiah(shortfall)} short. "
-      + "The most you can keep within the ceiling is {rupiah(compared.product.listing.leaves(best))}.\n"
+      + "The most you can keep within the ceiling is "
+      + "{rupiah(compared.product.listing.leaves(best))}.\n"
     :nothing_permitted => "  No price: {rupiah(compared.product.target)} short. "
       + "The ceiling is below the lowest price that can be listed.\n"
   }

@@ -1,5 +1,5 @@
 #!/usr/bin/env python3
-"""Checks the built program's report by putting every permitted price through the old routine.
+"""Checks the built program's report against the old routine, for every order at every price.
 
 Each report is compared word for word, with and without --all-dips.
 """
@@ -16,7 +16,7 @@ from decimal import ROUND_DOWN, ROUND_HALF_UP, ROUND_UP, Decimal
 from pathlib import Path
 
 PROJECT = Path(__file__).resolve().parent.parent
-COLUMNS = ["name", "target", "ceiling", "category", "shipping", "voucher"]
+COLUMNS = ["name", "target", "ceiling", "category", "shipping", "voucher", "min_units", "max_units"]
 ROUNDINGS = {"down": ROUND_DOWN, "nearest": ROUND_HALF_UP, "up": ROUND_UP}
 
 sys.dont_write_bytecode = True
@@ -25,6 +25,7 @@ sys.path.insert(0, str(PROJECT / "legacy"))
 from seller_pricing import Band, Fee, Voucher, payout, suggest_price
 
 Dip = namedtuple("Dip", "peak first last loss")
+Order = namedtuple("Order", "each units total")
 
 
 def fee(entry):
@@ -40,12 +41,23 @@ def deductions(market, product):
     )
 
 
+def order_sizes(product):
+    smallest = int(product.get("min_units") or 1)
+    return range(smallest, int(product.get("max_units") or smallest) + 1)
+
+
+def worst_order(price, sizes, terms):
+    orders = [(units, payout(units * price, *terms)) for units in sizes]
+    return min(Order(total // units, units, total) for units, total in orders)
+
+
 def every_payout(market, product):
-    """The payout at each permitted price, cheapest first."""
+    """What the worst order leaves per unit at each permitted price, cheapest first."""
     terms, minimum = deductions(market, product), market.get("min_price", 1)
     step = market.get("price_step", 1)
     prices = range(minimum // step * step, int(product["ceiling"]) + 1, step)
-    return {price: payout(price, *terms) for price in prices if price >= minimum}
+    sizes = order_sizes(product)
+    return {price: worst_order(price, sizes, terms).each for price in prices if price >= minimum}
 
 
 def every_dip(payouts):
@@ -85,6 +97,40 @@ def advice_line(payouts, target, old_price):
     return f"No price: {rp(target - best)} short. {reason}"
 
 
+def heading(product):
+    sizes = order_sizes(product)
+    orders = f"{sizes[0]} to {sizes[-1]}" if len(sizes) > 1 else sizes[0]
+    amounts = f"target {rp(int(product['target']))}, ceiling {rp(int(product['ceiling']))}"
+    return f"{product['name']}: {amounts}" + f", orders of {orders} units" * (sizes[-1] > 1)
+
+
+def order_line(label, order):
+    units = "1 unit leaves" if order.units == 1 else f"{order.units} units leave"
+    return f"Worst order at the {label} price: {units} {rp(order.total)}"
+
+
+def limit_lines(market, product):
+    """Tries each lower maximum as if the merchant had entered it, from the highest down."""
+    for limit in reversed(order_sizes(product)[:-1]):
+        payouts = every_payout(market, {**product, "max_units": limit})
+        if any(kept >= int(product["target"]) for kept in payouts.values()):
+            return [f"Limiting orders to {limit} unit{'s' * (limit > 1)} would reach the target."]
+    return []
+
+
+def advice_lines(market, product, payouts, old_price):
+    target, sizes, terms = int(product["target"]), order_sizes(product), deductions(market, product)
+    advice = advice_line(payouts, target, old_price)
+    if sizes[-1] == 1:
+        return [advice]
+
+    old_order = order_line("old", worst_order(old_price, sizes, terms))
+    for price, kept in payouts.items():
+        if kept >= target:
+            return [advice, old_order, order_line("new", worst_order(price, sizes, terms))]
+    return [old_order, advice, *limit_lines(market, product)]
+
+
 def dip_line(dip):
     prices = f"{rp(dip.first)} to {rp(dip.last)} leaves up to"
     if dip.first == dip.last:
@@ -99,13 +145,13 @@ def expected_report(market, products, payouts_by_product, all_dips):
         dips = [dip for dip in every_dip(payouts) if all_dips or dip.loss > 1]
         limits = {name: market[name] for name in ("price_step", "min_price") if name in market}
         old_price = suggest_price(target, market["markup_percent"], **limits)
-        old_payout = payout(old_price, *deductions(market, product))
+        old_payout = worst_order(old_price, order_sizes(product), deductions(market, product)).each
         lines += [
-            f"{product['name']}: target {rp(target)}, ceiling {rp(ceiling)}",
+            heading(product),
             price_line("Old", old_price, old_payout, target)
             + "; above the ceiling" * (old_price > ceiling)
             + "; in a dip" * any(dip.first <= old_price <= dip.last for dip in dips),
-            advice_line(payouts, target, old_price),
+            *advice_lines(market, product, payouts, old_price),
             *map(dip_line, dips),
             "",
         ]
@@ -144,10 +190,11 @@ def check(market, products):
     return checked
 
 
-def generated_case(rng, digits):
+def generated_case(rng, digits, most_units=1):
     """A marketplace with a few hundred permitted prices of up to this many digits, and products.
 
-    The prices either spread over that whole range, or sit close together at its top.
+    The prices either spread over that whole range, or sit close together at its top. Orders
+    are of up to `most_units`, and their totals can meet the bands and vouchers.
     """
     top = rng.randint(4 * 10 ** (digits - 1), 10**digits)
     step = rng.choice([1, rng.randint(1, 9), max(top // rng.randint(100, 400), 1)])
@@ -160,13 +207,16 @@ def generated_case(rng, digits):
         price = rng.randint(max(low, 1), top)
         return rng.choice([price, max(price - price % step, 1)])
 
+    def order_threshold():
+        return threshold() * (rng.randint(1, most_units) if most_units > 1 else 1)
+
     def rate():
         percent = rng.choice([rng.randint(0, 45), rng.randint(0, 4_500) / 100])
         flat = rng.randint(0, rng.choice([3, 20 * step]))
         return some_of(percent=percent, cap=rng.randint(0, top // 4), flat=flat)
 
     def generated_fee():
-        starts = sorted({threshold() for _ in range(rng.randint(0, 4))})
+        starts = sorted({order_threshold() for _ in range(rng.randint(0, 4))})
         bands = [rate()] + [{"start": start, **rate()} for start in starts]
         return {"bands": bands, **some_of(rounding=rng.choice(list(ROUNDINGS)))}
 
@@ -177,7 +227,7 @@ def generated_case(rng, digits):
         **({"price_step": step} if step != 1 else {}),
         "commission": {name: generated_fee() for name in "ab"},
         "shipping": {name: generated_fee() for name in "ab"},
-        "vouchers": {name: {**some_of(min_spend=threshold()), **rate()} for name in "ab"},
+        "vouchers": {name: {**some_of(min_spend=order_threshold()), **rate()} for name in "ab"},
     }
 
     products = []
@@ -190,8 +240,18 @@ def generated_case(rng, digits):
             "voucher": rng.choice(["", "a", "b"]),
         }
 
+        aimed_at = product
+        if most_units > 1:
+            smallest = rng.choice([1, rng.randint(1, most_units)])
+            largest = min(smallest + rng.randint(0, 9), most_units)
+            product["min_units"] = smallest if smallest > 1 else rng.choice([1, ""])
+            product["max_units"] = largest if largest > smallest else rng.choice([largest, ""])
+
+            # A target that only a lower maximum can meet gets a limit.
+            aimed_at = {**product, "max_units": rng.randint(smallest, largest)}
+
         # A target that some price just meets or just misses is where a slip would show.
-        kept = list(every_payout(as_read(market), product).values()) or [0]
+        kept = list(every_payout(as_read(market), aimed_at).values()) or [0]
         target = rng.choice([rng.choice(kept), rng.choice(kept), max(kept)]) + rng.randint(0, 1)
         products.append({**product, "target": min(max(target, 0), 10**12)})
     return market, products
@@ -202,13 +262,22 @@ sample_products = list(csv.DictReader((PROJECT / "sample/products.csv").read_tex
 for price_step in (1, 100, 750):
     check({**sample, "price_step": price_step}, sample_products)
 
+in_bulk = [{**product, "max_units": 100} for product in sample_products[:2]]
+check({**sample, "price_step": 750}, in_bulk)
+
 rng, seen = random.Random(1), []
 for digits in list(range(2, 13)) * 6:
     seen += check(*generated_case(rng, digits))
+
+for digits in range(2, 11):
+    for most_units in (3, 5, 100):
+        seen += check(*generated_case(rng, digits, most_units))
 
 # The generated cases would prove little if they stopped reaching some part of the report.
 for words in (
     "on target", "same price", " more", "above the ceiling", "in a dip", "-Rp",
     "The most you can keep", "The ceiling is below", "leaves Rp1 less", "up to Rp2 less",
+    "orders of 2 units", "orders of 1 to", "1 unit leaves", "units leave -Rp",
+    "Limiting orders to 1 unit ", "Limiting orders to 2 units",
 ):
     assert any(words in line for line in seen), f"no generated report says {words!r}"

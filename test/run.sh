@@ -1,5 +1,5 @@
 #!/bin/sh
-# Runs the built program on a large catalog at the highest ceiling, and checks its exit codes.
+# Runs the built program on large catalogs and orders at the top ceiling, and checks exit codes.
 set -e
 
 expect_exit() {
@@ -35,6 +35,26 @@ END
 expect_exit 0 market.json products.csv > out
 grep -qF 'Products priced: 10.001 of 10.002.' out
 [ "$(grep -c '^  New price' out)" = 10001 ] || { echo "a product's price is missing" >&2; exit 1; }
+
+sample=$(dirname "$0")/../sample/marketplace.json
+{
+  echo name,target,ceiling,category,shipping,voucher,max_units
+  seq 1000 | sed 's/.*/Product &,&000,1000000,fashion,gratis-ongkir,HEMAT10,10/'
+} > tens.csv
+
+# These have to take under ten seconds. The limit is on CPU time, as scripts run side by side.
+(ulimit -t 10; expect_exit 0 "$sample" tens.csv > out)
+[ "$(grep -c '^  Worst order at the old price' out)" = 1000 ]
+
+cat > hundreds.csv <<'END'
+name,target,ceiling,category,shipping,voucher,max_units
+Usual,7000000000,10000000000,usual,usual,usual,100
+Barely rising,50,10000000000,steep,steep,steep,100
+Out of reach,10000000000,10000000000,steep,steep,steep,100
+END
+
+(ulimit -t 30; expect_exit 0 market.json hundreds.csv > out)
+grep -qF 'Products priced: 2 of 3.' out
 
 expect_exit 2 market.json missing.csv
 grep -qF 'missing.csv: no such file' err
