@@ -2,6 +2,7 @@
 import ./dips { Dip }
 import ./fees { Rupiah }
 import ./marketplace { Marketplace }
+import ./orders { Units, more_sizes_leave_no_more }
 import ./prices { Prices }
 import ./products { Product }
 import ./search { Limit, best_paying, highest_limit, lowest_meeting }
@@ -17,6 +18,14 @@ pub spec fn is_permitted(market: Marketplace, product: Product, price: Int) -> B
 
 spec fn will_do(market: Marketplace, product: Product, price: Rupiah) -> Bool {
   is_permitted(market, product, price) and product.listing.leaves(price) >= product.target
+}
+
+spec fn pays_for_every_order(product: Product, price: Rupiah) -> Bool {
+  every units: Units {
+    if product.listing.min_units <= units <= product.listing.max_units {
+      product.listing.terms.payout(price * units) >= product.target * units
+    }
+  }
 }
 
 fn permitted_prices(market: Marketplace, product: Product) -> Prices? {
@@ -37,6 +46,33 @@ pub fn advise(market: Marketplace, product: Product) -> Advice {
         }
       }
     :nothing_permitted => every price: Rupiah { not is_permitted(market, product, price) }
+  }
+
+  // No allowed order leaves the merchant short at the suggested price, and at each lower price one
+  // does. This is worded in whole payouts, so it doesn't rest on the worst order or its rounding.
+  claim if result is :charge(price) {
+    pays_for_every_order(product, price) and every lower: Rupiah {
+      if lower < price and is_permitted(market, product, lower) {
+        not pays_for_every_order(product, lower)
+      }
+    }
+  }
+
+  // A limit is the highest lower maximum that has a price, and is named whenever there is one.
+  claim if result is :out_of_reach(_, _, some(limit)) {
+    product.listing.min_units <= limit.max_units < product.listing.max_units
+      and is_permitted(market, product, limit.price)
+      and product.listing.limited_to(limit.max_units).leaves(limit.price) >= product.target
+  }
+
+  claim if result is :out_of_reach(_, _, limit) {
+    every units: Units, price: Rupiah {
+      if product.listing.min_units <= units < product.listing.max_units
+          and is_permitted(market, product, price)
+          and product.listing.limited_to(units).leaves(price) >= product.target {
+        limit is some(named) and units <= named.max_units
+      }
+    }
   }
 
   // The merchant is never told to charge a price when a cheaper one would leave as much.
@@ -63,15 +99,30 @@ pub fn advise(market: Marketplace, product: Product) -> Advice {
 pub proof fn limit_is_the_highest_with_a_price(
   market: Marketplace,
   product: Product,
-  other: Product,
+  entered: Units,
 ) {
-  require other.target == product.target and other.ceiling == product.ceiling
-  require other.listing.terms == product.listing.terms
-  require other.listing.min_units == product.listing.min_units
+  require entered >= product.listing.min_units
   claim if advise(market, product) is :out_of_reach(_, _, limit) {
-    (advise(market, other) is :charge(_))
-      == (limit is some(named) and other.listing.max_units <= named.max_units)
+    (advise(market, with_maximum(product, entered)) is :charge(_))
+      == (limit is some(named) and entered <= named.max_units)
   }
+
+  spec limited = product.listing.limited_to(entered)
+  if advise(market, with_maximum(product, entered)) is :charge(price)
+      and entered >= product.listing.max_units {
+    more_sizes_leave_no_more(product.listing, limited, price)
+  }
+
+  if advise(market, product) is :out_of_reach(_, _, some(named)) and entered <= named.max_units {
+    more_sizes_leave_no_more(limited, product.listing.limited_to(named.max_units), named.price)
+    prove will_do(market, with_maximum(product, entered), named.price)
+  }
+}
+
+spec fn with_maximum(product: Product, max_units: Units) -> Product {
+  require max_units >= product.listing.min_units
+
+  Product { ..product, listing: product.listing.limited_to(max_units) }
 }
 
 pub fn dips_to_mark(market: Marketplace, product: Product, ignored_loss: Rupiah) -> List<Dip> {

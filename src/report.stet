@@ -3,6 +3,7 @@ import printf
 import unicode
 import ./comparison { Comparison }
 import ./dips { Dip }
+import ./fees { Terms }
 import ./orders { Listing, Order }
 
 // Indonesia marks thousands with a point, as in Rp1.250.
@@ -112,6 +113,7 @@ fn order_sizes(listing: Listing) -> Text {
 
 fn section(compared: Comparison) -> Text {
   // The copy is asked only for payouts that the old routine has confirmed.
+  claim never uses Terms.payout except [Listing.worst_order]
   claim before Listing.worst_order(listing, price) {
     listing == compared.product.listing and compared.shows_payout_at(price)
   }

@@ -1,7 +1,7 @@
 // Searches over prices. What's left doesn't always rise with the price, so a plain bisection would
 // miss answers. These halve the prices too, but skip a half only when all of it is ruled out.
 import ./fees { Rupiah }
-import ./orders { Listing, Units }
+import ./orders { Listing, Units, more_sizes_leave_no_more }
 import ./prices { Prices }
 
 // The lowest of these prices that leaves `target` or more, if any does.
@@ -48,6 +48,21 @@ pub fn highest_limit(listing: Listing, prices: Prices, target: Int) -> Limit? {
   // Allowing one more size of order never leaves more, so the maximums can be bisected.
   var found: Limit? = none, low = listing.min_units, high = listing.max_units
   while low < high {
+    invariant listing.min_units <= low <= high <= listing.max_units
+    invariant match found {
+      some(limit) => limit.max_units == low - 1
+        and listing.min_units <= limit.max_units
+        and prices.has(limit.price)
+        and listing.limited_to(limit.max_units).leaves(limit.price) >= target
+      none => low == listing.min_units
+    }
+
+    invariant every units: Units, price: Rupiah {
+      if high <= units < listing.max_units and prices.has(price) {
+        listing.limited_to(units).leaves(price) < target
+      }
+    }
+
     decreases high - low
 
     middle = (low + high) / 2
@@ -55,6 +70,14 @@ pub fn highest_limit(listing: Listing, prices: Prices, target: Int) -> Limit? {
       found = Limit { max_units: middle, price }
       low = middle + 1
     } else {
+      prove every units: Units, price: Rupiah {
+        if middle <= units and prices.has(price) {
+          listing.limited_to(units).leaves(price) < target
+        }
+      } by {
+        more_sizes_leave_no_more(listing.limited_to(middle), listing.limited_to(units), price)
+      }
+
       high = middle
     }
   }
