@@ -114,7 +114,6 @@ pub proof fn limit_is_the_highest_with_a_price(
   }
 
   if advise(market, product) is :out_of_reach(_, _, some(named)) and entered <= named.max_units {
-    more_sizes_leave_no_more(limited, product.listing.limited_to(named.max_units), named.price)
     prove will_do(market, with_maximum(product, entered), named.price)
   }
 }

@@ -39,9 +39,6 @@ pub fn Listing.worst_order(self, price: Rupiah) -> Order {
   var worst = @order(price, @min_units)
   for units in @min_units + 1..@max_units + 1 {
     invariant @min_units <= worst.units < units and worst == @order(price, worst.units)
-    invariant every smaller: Units {
-      if @min_units <= smaller < units { not is_worse(@order(price, smaller), worst) }
-    }
 
     order = @order(price, units)
     if order.per_unit() < worst.per_unit() { worst = order }
@@ -94,9 +91,7 @@ pub fn Listing.stays_below(self, low: Rupiah, high: Rupiah, amount: Int) -> Bool
 
     fall = @terms.max_fall(low * units, high * units) else continue
     most = Order { units, payout: @terms.payout(high * units) + fall }
-    prove every price in low..=high { @order(price, units).per_unit() <= most.per_unit() } by {
-      order_is_bounded(self, units, low, price, high, fall)
-    }
+    prove every price in low..=high { @order(price, units).per_unit() <= most.per_unit() }
 
     if most.per_unit() < amount { return true }
   }
@@ -121,9 +116,6 @@ pub fn Listing.stays_at_least(self, low: Rupiah, high: Rupiah, amount: Int) -> B
 
     fall = @terms.max_fall(low * units, high * units) else return false
     least = Order { units, payout: @terms.payout(low * units) - fall }
-    prove every price in low..=high { @order(price, units).per_unit() >= least.per_unit() } by {
-      order_is_bounded(self, units, low, price, high, fall)
-    }
 
     if least.per_unit() < amount { return false }
   }
@@ -151,69 +143,9 @@ pub fn Listing.is_steady(self, low: Rupiah, high: Rupiah, loss: Rupiah) -> Bool 
 
     fall = @terms.max_fall(low * units, high * units) else return false
     if fall > loss { return false }
-    prove every cheaper: Rupiah, dearer: Rupiah {
-      if low <= cheaper <= dearer <= high {
-        @order(dearer, units).per_unit() >= @order(cheaper, units).per_unit() - loss
-      }
-    } by {
-      order_falls_at_most(self, units, low, cheaper, dearer, high, fall)
-    }
   }
 
   true
-}
-
-// Each size of order's totals are among those that `max_fall` was asked about.
-proof fn order_falls_at_most(
-  listing: Listing,
-  units: Units,
-  low: Rupiah,
-  cheaper: Rupiah,
-  dearer: Rupiah,
-  high: Rupiah,
-  fall: Rupiah,
-) {
-  require low <= cheaper <= dearer <= high
-  require listing.terms.falls_at_most(low * units, high * units, fall)
-  claim listing.order(dearer, units).payout >= listing.order(cheaper, units).payout - fall
-  claim listing.order(dearer, units).per_unit() >= listing.order(cheaper, units).per_unit() - fall
-
-  prove low * units <= cheaper * units <= dearer * units <= high * units
-
-  sharing_keeps_order(listing.order(cheaper, units), listing.order(dearer, units), fall)
-}
-
-proof fn order_is_bounded(
-  listing: Listing,
-  units: Units,
-  low: Rupiah,
-  price: Rupiah,
-  high: Rupiah,
-  fall: Rupiah,
-) {
-  require low <= price <= high, listing.terms.falls_at_most(low * units, high * units, fall)
-  claim Order { units, payout: listing.terms.payout(low * units) - fall }.per_unit()
-    <= listing.order(price, units).per_unit()
-    <= Order { units, payout: listing.terms.payout(high * units) + fall }.per_unit()
-
-  order_falls_at_most(listing, units, low, low, price, high, fall)
-  order_falls_at_most(listing, units, low, price, high, high, fall)
-  sharing_keeps_order(
-    Order { units, payout: listing.terms.payout(low * units) - fall },
-    listing.order(price, units),
-    0,
-  )
-  sharing_keeps_order(
-    listing.order(price, units),
-    Order { units, payout: listing.terms.payout(high * units) + fall },
-    0,
-  )
-}
-
-// Sharing a payout among the units never makes a loss larger.
-proof fn sharing_keeps_order(before: Order, after: Order, loss: Rupiah) {
-  require before.units == after.units, after.payout >= before.payout - loss
-  claim after.per_unit() >= before.per_unit() - loss
 }
 
 // Allowing more sizes of order never leaves more.

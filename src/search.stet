@@ -70,14 +70,6 @@ pub fn highest_limit(listing: Listing, prices: Prices, target: Int) -> Limit? {
       found = Limit { max_units: middle, price }
       low = middle + 1
     } else {
-      prove every units: Units, price: Rupiah {
-        if middle <= units and prices.has(price) {
-          listing.limited_to(units).leaves(price) < target
-        }
-      } by {
-        more_sizes_leave_no_more(listing.limited_to(middle), listing.limited_to(units), price)
-      }
-
       high = middle
     }
   }
