@@ -1,7 +1,7 @@
 // Searches over prices. What's left doesn't always rise with the price, so a plain bisection would
 // miss answers. These halve the prices too, but skip a half only when all of it is ruled out.
 import ./fees { Rupiah }
-import ./orders { Listing, Units, more_sizes_leave_no_more }
+import ./orders { Listing, Units }
 import ./prices { Prices }
 
 // The lowest of these prices that leaves `target` or more, if any does.
