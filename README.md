@@ -21,9 +21,47 @@ Two of the sample's four products:
       ! Dip: charging Rp30.000 to Rp31.200 leaves up to Rp1.104 less than charging Rp29.900
       ! Dip: charging Rp150.000 to Rp160.000 leaves up to Rp13.671 less than charging Rp149.900
 
-Rounding alone can make thousands of dips of Rp1, which only `--all-dips` lists. They need both fees to be rising, so it's quick where either is flat or at its cap. Elsewhere it takes up to a second for each ten million permitted prices, and another for each 50,000 dips. Without it, 10,000 products take a few seconds, even at the highest ceiling.
+Rounding alone can make thousands of dips of Rp1, which only `--all-dips` lists. They need both fees to be rising, so it's quick where either is flat or at its cap. Elsewhere it takes up to a second for each ten million permitted prices, and another for each 50,000 dips. Without it, 10,000 products of one unit take a few seconds, even at the highest ceiling.
 
 The exit code is 0 for a report, even if a target is out of reach, 1 if the old routine disagrees with the search, 2 for bad input, and 3 if the report couldn't be written.
+
+## Orders of several units
+A product can allow orders from `min_units` to `max_units`:
+
+    name,target,ceiling,category,shipping,voucher,min_units,max_units
+    Kopi Toraja,70000,100000,food,gratis-ongkir,HEMAT10,,3
+    Kopi Bali,50000,58000,food,gratis-ongkir,HEMAT10,1,5
+
+An order is one sale, so vouchers, bands, caps and flat fees apply once, to its total. The *worst order* is the size that leaves least per unit, rounded down, and the smallest if they tie. What a price *leaves* is that figure, throughout the report. Prices, targets and ceilings are still for one unit.
+
+On the sample's fees, Rp77.700 would do for one bag of Kopi Toraja, but two qualify for the voucher:
+
+    Kopi Toraja: target Rp70.000, ceiling Rp100.000, orders of 1 to 3 units
+      Old price  Rp80.500  leaves  Rp65.848  Rp4.152 short
+      New price  Rp85.600  leaves  Rp70.059  Rp59 over; charge Rp5.100 more
+      Worst order at the old price: 2 units leave Rp131.696
+      Worst order at the new price: 2 units leave Rp140.118
+      ! Dip: charging Rp30.000 to Rp30.500 leaves up to Rp533 less than charging Rp29.900
+      ! Dip: charging Rp50.000 to Rp54.400 leaves up to Rp3.663 less than charging Rp49.900
+      ! Dip: charging Rp75.000 to Rp76.000 leaves up to Rp881 less than charging Rp74.900
+
+    Kopi Bali: target Rp50.000, ceiling Rp58.000, orders of 1 to 5 units
+      Old price  Rp57.500  leaves  Rp47.064  Rp2.936 short
+      Worst order at the old price: 3 units leave Rp141.192
+      No price: Rp2.524 short. The most you can keep within the ceiling is Rp47.476.
+      Limiting orders to 2 units would reach the target.
+      ! Dip: charging Rp30.000 to Rp32.700 leaves up to Rp2.286 less than charging Rp29.900
+      ! Dip: charging Rp50.000 leaves Rp22 less than charging Rp49.900
+
+The limit is the highest `max_units` that would give a price, with the same minimum.
+
+| On the sample's fees | Time | With `--all-dips` |
+|-|-|-|
+| 1,000 products of 1 to 10 units, with ceilings of Rp1 million | 2 s | 4 s |
+| One product of 1 to 100 units, at the highest ceiling for that, Rp10 billion | 0.25 s | 0.25 s |
+| 1,000 of those | 20 s | 36 s |
+
+With fees that add up to nearly 100%, one such product can take a few seconds. Where both fees are rising, `--all-dips` takes its time for each size of order: with two uncapped fees and 1 to 100 units, that's about 3 s for each million permitted prices.
 
 ## The two files
 Both have to be UTF-8, so in Excel, save as "CSV UTF-8". Amounts are whole rupiah in plain digits (`85000`, not `85.000`), up to a trillion. Percentages have up to two decimal places, and go up to 100, or for the markup, a million.
@@ -40,24 +78,26 @@ Both have to be UTF-8, so in Excel, save as "CSV UTF-8". Amounts are whole rupia
 
 A fee is charged on what the buyer pays after the voucher. Its `bands` rise by their `start`, from 0. The band that the amount falls in takes `percent` of all of it, limited to `cap`, plus `flat`. The fee's `rounding` is `down`, `up` or the default, `nearest`, where a half goes up. In a band or a voucher, a missing `cap` means no cap, and any other missing number is 0.
 
-**The products** are CSV, with commas or semicolons, as in [the sample](sample/products.csv). The columns are `name`, `target`, `ceiling`, `category`, `shipping` and `voucher`. Cells in the last two may be empty.
+**The products** are CSV, with commas or semicolons, as in [the sample](sample/products.csv). The columns are `name`, `target`, `ceiling`, `category`, `shipping` and `voucher`. Cells in the last two may be empty. The columns `min_units` and `max_units` are optional, and each is 1 to 100 in plain digits. A missing or empty minimum is 1, and a missing or empty maximum equals the minimum. The maximum can't be below the minimum, and the ceiling times the maximum can't be above a trillion.
 
 ## How sure it is
 The older Python module, [legacy/seller_pricing.py](legacy/seller_pricing.py), still defines a payout and gives the old price. The search works on a copy of its payout arithmetic, in src/fees.stet.
 
 **Proved,** of that copy, for all fees and products that the program accepts:
 - It follows the rules for fees and vouchers above, at every price (src/fee_rules.stet).
-- A suggested price is permitted and meets the target, and no lower permitted price does (src/advice.stet).
+- The worst order is an allowed one, no other leaves less per unit, and no smaller one ties with it (src/orders.stet).
+- A suggested price is permitted, and every allowed order at it leaves the target for each unit. At each lower permitted price, some allowed order doesn't (src/advice.stet).
 - No price is suggested only when no permitted price meets the target. If any price is permitted, the shortfall is exactly what the best one lacks.
+- Entering the limit that's named gives a price, and no higher maximum does. If there's neither a price nor a limit, no lower maximum gives a price.
 - A dip begins and ends at permitted prices, and each permitted price in it leaves less than the cheaper price named with it. Each permitted price that leaves over Rp1 less than a cheaper one is in a dip, and no dip of only Rp1 is listed. With `--all-dips`, each that leaves Rp1 less is in a dip too.
 - The report is written from that advice and those dips, for each product that was read, and is then printed unchanged (src/main.stet).
 - The old price gets the warning "in a dip" just when it's in a listed dip, counting both ends, and "above the ceiling" just when it's above it (src/report.stet).
 
 These proofs begin once the files are read, and stop where the figures are put into words. They don't say that a run ends with a report.
 
-**Checked on every run:** the Python routine works out each payout that the report uses, and the one at the permitted price just under each suggestion. If it differs from the copy by a rupiah, there's no report. It's proved that this check is made at each of those prices, and that the old price and its payout are what the Python returned (src/comparison.stet).
+**Checked on every run:** the Python routine works out every allowed order at each price that the report uses, at the permitted price just under each suggestion, and at the price that a limit would give. If it differs from the copy by a rupiah, there's no report. It's proved that this check is made for each of those orders, that the old price is what the Python returned, and that its worst order is the worst of the Python's payouts (src/comparison.stet).
 
 **Only tested:**
-- That the Python agrees with the copy at all other prices, which "no lower price", the shortfall and the dips rely on. The tests compare them at every price under Rp700, at prices 0.1% apart up to a trillion, and on both sides of where generated bands and vouchers start. A special case in the Python for a narrower range of prices, or for particular rates, could still be missed, so make any change to its arithmetic in src/fees.stet and src/fee_rules.stet too.
-- Reading the files and wording the report, which includes showing each figure in its place. test/every_price.py puts every permitted price through the Python, and compares the built program's whole report, with and without `--all-dips`. It does so for the sample, and for generated marketplaces with prices of up to a trillion.
+- That the Python agrees with the copy at all other prices, which "no lower price", "no higher limit", the shortfall and the dips rely on. The tests compare them at every price under Rp700, at prices 0.1% apart up to a trillion, and on both sides of where generated bands and vouchers start. A special case in the Python for a narrower range of prices, or for particular rates, could still be missed, so make any change to its arithmetic in src/fees.stet and src/fee_rules.stet too.
+- Reading the files and wording the report, which includes showing each figure in its place. test/every_price.py puts every allowed order at every permitted price through the Python, and compares the built program's whole report, with and without `--all-dips`. It does so for the sample, and for generated marketplaces with prices of up to a trillion.
 - The Python module itself, against figures that were worked out by hand.
