@@ -1,21 +1,27 @@
 # Notes
 
 ## Open questions about the spec
-None. The owner's answers to the earlier seven are under "Decided by the owner".
+1. What should the tag price be when the next price with the ending falls short of the target, or can't be listed? Rules 1 and 3 forbid suggesting it. For now the tag price goes on to the first one that will do, however far that is, and the other choice is to show none. On the sample's fees, a shirt with a target of Rp89.000 has a new price of Rp99.200. With `--ending 000`, Rp100.000 is in a dip and leaves Rp2.250 too little, so its tag price is Rp103.000.
+2. Should the report say why a product with a new price has no tag price? The ticket says to leave the row out, so it says nothing, even when the price step rules the ending out for every product, as a step of Rp100 does for `--ending 99`.
+
+The owner's answers to the earlier seven are under "Decided by the owner".
 
 ## Rules that must always hold
 What a price *leaves* is what its worst order leaves per unit, rounded down.
 
-1. If I charge the suggested price, every order that I allow leaves me at least my target for each unit, by the old payout routine, in whole rupiah.
-2. No lower permitted price would have left me my target.
+1. If I charge a suggested price, whether the new price or the tag price, every order that I allow leaves me at least my target for each unit, by the old payout routine, in whole rupiah.
+2. No permitted price below the new price would have left me my target, and nor would one with my ending below the tag price.
 3. I'm never told to charge a price that's above my ceiling, or that the marketplace doesn't permit.
 4. I get no price only when no permitted price meets my target, and then I'm told exactly how far short the best one falls.
 5. Every price in a marked range leaves me less than a cheaper price does, and every price that loses me more than Rp1 in that way is in a marked range.
 6. Every payout that I'm shown, or that's behind a figure that I'm shown, is the old routine's own.
 7. If I enter the limit on orders that the report names, I get a price. With any higher one, I don't.
+8. Every tag price ends in the digits that I asked for.
+9. `--ending` changes none of the report's other figures.
 
 ## Other rules
 - The old price is the target plus the markup, raised to the next price that the marketplace can list. It ignores the ceiling, and is shown for comparison even when no price is suggested.
+- A tag price that meets the target is suggested even if it's in a dip, and its row has no warning of that.
 - The old price's worst order is shown even if that order comes to more than a trillion.
 - Orders tie for worst when they leave the same per unit after rounding down. A dip's loss is per unit too, so a dip of Rp1 can cost an order more than Rp1.
 - A voucher is taken to be used whenever the order's total qualifies, and is never worth more than that total. Flat fees are still charged, so a payout can be negative.
