@@ -92,6 +92,18 @@ pub fn prices_between(low: Int, high: Int, step: Int = 1) -> Prices {
   Prices.between(low, high, step) else panic("the test has no prices")
 }
 
+// Each of the prices, cheapest first.
+pub fn listed(prices: Prices?) -> List<Int> {
+  var rest = prices else return []
+  var found: List<Int> = [rest.first]
+  while rest.first < rest.last {
+    rest = rest.above(rest.first)
+    found.push(rest.first)
+  }
+
+  found
+}
+
 // A minimum price, a step and a ceiling that leave at least one price.
 pub data Limits { min_price: Tiny, gap: Tiny, shrink: Small }
 
