@@ -1,5 +1,6 @@
 // Values for tests. Generated terms change band within a few hundred rupiah, so that a test can
 // try every price.
+import ./endings { Ending }
 import ./fees { Band, Fee, Hundredths, Rounding, Terms, Voucher, max_rupiah }
 import ./marketplace { Marketplace }
 import ./legacy { Legacy }
@@ -91,6 +92,8 @@ pub const two_tenths = Terms { commission: tenth, shipping: tenth }
 pub fn prices_between(low: Int, high: Int, step: Int = 1) -> Prices {
   Prices.between(low, high, step) else panic("the test has no prices")
 }
+
+pub fn ending(digits: Str) -> Ending { Ending.read(digits) else panic("the test has a bad ending") }
 
 // Each of the prices, cheapest first.
 pub fn listed(prices: Prices?) -> List<Int> {
