@@ -1,5 +1,6 @@
 // What to tell the merchant about one product. The claims here are the spec's promises.
 import ./dips { Dip }
+import ./endings { Ending, ends_in }
 import ./fees { Rupiah }
 import ./marketplace { Marketplace }
 import ./orders { Units, more_sizes_leave_no_more }
@@ -122,6 +123,31 @@ spec fn with_maximum(product: Product, max_units: Units) -> Product {
   require max_units >= product.listing.min_units
 
   Product { ..product, listing: product.listing.limited_to(max_units) }
+}
+
+// The new price, raised to the next one with this ending that will do. The very next may be one
+// that can't be listed, or be in a dip and fall short, so this is a search of its own.
+pub fn tag_price(market: Marketplace, product: Product, ending: Ending?) -> Rupiah? {
+  claim if result is some(tag) {
+    ending is some(asked) and ends_in(tag, asked) and will_do(market, product, tag)
+  }
+
+  // It's the lowest such price, and is suggested whenever there is one.
+  claim every price: Rupiah {
+    if ending is some(asked) and ends_in(price, asked) and will_do(market, product, price) {
+      result is some(tag) and tag <= price
+    }
+  }
+
+  // No allowed order leaves the merchant short at it, in whole payouts.
+  claim if result is some(tag) { pays_for_every_order(product, tag) }
+
+  // There's none without a new price, and it's never below that.
+  claim if result is some(tag) { advise(market, product) is :charge(price) and price <= tag }
+
+  asked = try ending
+  permitted = try permitted_prices(market, product)
+  lowest_meeting(product.listing, try asked.among(permitted), product.target)
 }
 
 pub fn dips_to_mark(market: Marketplace, product: Product, ignored_loss: Rupiah) -> List<Dip> {
