@@ -1,7 +1,8 @@
 // Sets the old shortcut's price beside the new advice. The old Python routine has the last word on
 // payouts, so a Comparison is made only if it agrees at each price that the advice rests on.
-import ./advice { Advice, advise, dips_to_mark, is_permitted }
+import ./advice { Advice, advise, dips_to_mark, is_permitted, tag_price }
 import ./dips { Dip }
+import ./endings { Ending }
 import ./fees { Rupiah, Terms, Total }
 import ./legacy { Legacy }
 import ./marketplace { Marketplace }
@@ -13,6 +14,7 @@ pub type Comparison {
   pub readonly old_price: Int,
   pub readonly old_order: Order,  // the worst at the old price
   pub readonly advice: Advice,
+  pub readonly tag_price: Rupiah?,
   pub readonly dips: List<Dip>,
 }
 
@@ -23,6 +25,7 @@ pub data Disagreement { price: Total, old_payout: Int, our_payout: Int }
 pub spec fn Comparison.shows_payout_at(self, price: Rupiah) -> Bool {
   (@advice is :charge(advised) | :out_of_reach(advised, _, _) and price == advised)
     or (@advice is :out_of_reach(_, _, some(limit)) and price == limit.price)
+    or @tag_price == price
     or any dip in @dips { price == dip.peak or price == dip.bottom }
 }
 
@@ -33,10 +36,16 @@ spec fn is_just_under(market: Marketplace, product: Product, advised: Advice, pr
     and is_permitted(market, product, price)
 }
 
-pub fn Comparison.new(market: Marketplace, product: Product, ignored_loss: Rupiah) -> Comparison {
+pub fn Comparison.new(
+  market: Marketplace,
+  product: Product,
+  ignored_loss: Rupiah,
+  ending: Ending? = none,
+) -> Comparison {
   claim if succeeds {
     result.product == product
       and result.advice == advise(market, product)
+      and result.tag_price == tag_price(market, product, ending)
       and result.dips == dips_to_mark(market, product, ignored_loss)
   }
 
@@ -68,13 +77,14 @@ pub fn Comparison.new(market: Marketplace, product: Product, ignored_loss: Rupia
   }
 
   advised = advise(market, product)
+  tag = tag_price(market, product, ending)
   marked = dips_to_mark(market, product, ignored_loss)
-  confirm_orders(product.listing, key_prices(market, advised, marked))
+  confirm_orders(product.listing, key_prices(market, advised, tag, marked))
 
   old_price =
     Legacy.suggest_price(product.target, market.markup_percent, market.price_step, market.min_price)
   old_order = old_worst_order(product.listing, old_price)
-  Comparison { product, old_price, old_order, advice: advised, dips: marked }
+  Comparison { product, old_price, old_order, advice: advised, tag_price: tag, dips: marked }
 }
 
 // The old price can be far above a trillion, so only the old routine works out its orders.
@@ -101,13 +111,14 @@ fn old_worst_order(listing: Listing, price: Int) -> Order {
 }
 
 // Each price whose payout the report uses, and the permitted price just under the suggested one.
-fn key_prices(market: Marketplace, advised: Advice, marked: [Dip]) -> List<Rupiah> {
+fn key_prices(market: Marketplace, advised: Advice, tag: Rupiah?, marked: [Dip]) -> List<Rupiah> {
   claim if advised is :charge(price) | :out_of_reach(price, _, _) { result.has(price) }
   claim if advised is :out_of_reach(_, _, some(limit)) { result.has(limit.price) }
   claim if advised is :charge(price) and price - market.price_step >= market.min_price {
     result.has(price - market.price_step)
   }
 
+  claim if tag is some(price) { result.has(price) }
   claim every dip in marked { result.has(dip.peak) and result.has(dip.bottom) }
 
   var prices = List<Rupiah>()
@@ -124,6 +135,7 @@ fn key_prices(market: Marketplace, advised: Advice, marked: [Dip]) -> List<Rupia
     :nothing_permitted => {}
   }
 
+  if tag is some(price) { prices.push(price) }
   prices + marked.map(dip => dip.peak) + marked.map(dip => dip.bottom)
 }
 

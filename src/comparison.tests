@@ -1,5 +1,5 @@
 import ./marketplace { Marketplace }
-import ./samples { coffee, kopi, market }
+import ./samples { coffee, ending, kopi, market }
 
 test "the old price and its payout come from Python" {
   compared = Comparison(market, kopi(target: 88_000, ceiling: 150_000), 1)
@@ -76,4 +76,20 @@ test "the price that a limit would give is confirmed too" {
   advised = Comparison(market, Product { ..up_to_three, ceiling: 80_000 }, 1).advice
   expect advised is :out_of_reach(_, _, some(limit)) and limit.price == 77_700
   expect Legacy.payouts.calls[0].args.prices.has(77_700)
+}
+
+test "the tag price is confirmed for each size of order" {
+  expect Comparison(market, up_to_three, 1, ending("9900")).tag_price == 89_900
+  prices = copy Legacy.payouts.calls[0].args.prices
+  wrong_units = each(1..=3)
+  for units in 1..=wrong_units {
+    Legacy.payouts.answer_next(prices.map(price => {
+      coffee.payout(price * units) + if price == 89_900 and units == wrong_units { 1 } else { 0 }
+    }))
+  }
+
+  expect Comparison(market, up_to_three, 1, ending("9900")) fails Disagreement {
+    price: 89_900 * wrong_units,
+    ..,
+  }
 }

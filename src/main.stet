@@ -1,9 +1,10 @@
-// keeps [--all-dips] MARKETPLACE PRODUCTS
+// keeps [--all-dips] [--ending DIGITS] MARKETPLACE PRODUCTS
 import cli
 import io
 import system
-import ./advice { advise, dips_to_mark }
+import ./advice { advise, dips_to_mark, tag_price }
 import ./comparison { Comparison }
+import ./endings { Ending }
 import ./fees { Rupiah, rounding_loss }
 import ./marketplace { Marketplace }
 import ./products { Product }
@@ -15,10 +16,13 @@ data Options {
   marketplace: cli.File,  // the fees and vouchers, as JSON
   // a CSV of name, target, ceiling, category, shipping, voucher, and any min_units and max_units
   products: cli.File,
-  all_dips: Bool,  // also list dips of Rp1, which can be slow under a high ceiling
+  all_dips: Bool,   // also list dips of Rp1, which can be slow under a high ceiling
+  ending: Ending?,  // also suggest a tag price that ends in these one to six digits, such as 900
 }
 
-Options is cli.Cli { marketplace as "MARKETPLACE", products as "PRODUCTS" }
+Options is cli.Cli {
+  marketplace as "MARKETPLACE", products as "PRODUCTS", ending as "--ending DIGITS"
+}
 
 type Failure = not_confirmed(Text) | bad_input(Text) | output_lost(Text)
 
@@ -36,22 +40,30 @@ fn read_products(file: cli.File, market: Marketplace) -> List<Product> {
   products.parse(text, market) catch e { fail Failure.bad_input("{file}: {e}") }
 }
 
-// `compared` has this product's proved advice, and its dips that lose more than `ignored_loss`.
+// `compared` has this product's proved advice and tag price, and its dips that lose more than
+// `ignored_loss`.
 spec fn is_about(
   compared: Comparison,
   market: Marketplace,
   product: Product,
   ignored_loss: Rupiah,
+  ending: Ending?,
 ) -> Bool {
   compared.product == product
     and compared.advice == advise(market, product)
+    and compared.tag_price == tag_price(market, product, ending)
     and compared.dips == dips_to_mark(market, product, ignored_loss)
 }
 
-fn compare(market: Marketplace, product: Product, ignored_loss: Rupiah) -> Comparison {
-  claim if succeeds { is_about(result, market, product, ignored_loss) }
+fn compare(
+  market: Marketplace,
+  product: Product,
+  ignored_loss: Rupiah,
+  ending: Ending?,
+) -> Comparison {
+  claim if succeeds { is_about(result, market, product, ignored_loss, ending) }
 
-  Comparison(market, product, ignored_loss) catch e {
+  Comparison(market, product, ignored_loss, ending) catch e {
     fail Failure.not_confirmed(
       "{product.name}: at a price of {e.price} the old routine pays {e.old_payout}, "
         + "but the search expected {e.our_payout}, so there's no report"
@@ -70,7 +82,7 @@ fn run(options: Options) {
     any read_marketplace(_) returned market {
       any read_products(_, _) returned products {
         comparisons.size == products.size and every at, product in products {
-          is_about(comparisons[at], market, product, ignored_loss)
+          is_about(comparisons[at], market, product, ignored_loss, options.ending)
         }
       }
     }
@@ -88,10 +100,11 @@ fn run(options: Options) {
   var comparisons = List<Comparison>()
   catalog = read_products(options.products, market)
   for done, product in catalog {
-    invariant comparisons.size == done
-      and every at in 0..done { is_about(comparisons[at], market, catalog[at], ignored_loss) }
+    invariant comparisons.size == done and every at in 0..done {
+      is_about(comparisons[at], market, catalog[at], ignored_loss, options.ending)
+    }
 
-    comparisons.push(compare(market, product, ignored_loss))
+    comparisons.push(compare(market, product, ignored_loss, options.ending))
   }
 
   text = report.write(comparisons, ignored_loss)

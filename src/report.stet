@@ -3,7 +3,7 @@ import printf
 import unicode
 import ./comparison { Comparison }
 import ./dips { Dip }
-import ./fees { Terms }
+import ./fees { Rupiah, Terms }
 import ./orders { Listing, Order }
 
 // Indonesia marks thousands with a point, as in Rp1.250.
@@ -47,17 +47,18 @@ fn old_price_warnings(compared: Comparison) -> List<Text> {
   warnings
 }
 
+fn suggestion_row(compared: Comparison, label: Str, price: Rupiah) -> List<Text> {
+  change = against_old_price(price, compared.old_price)
+  price_row(compared, label, price, compared.product.listing.leaves(price), [change])
+}
+
 fn price_table(compared: Comparison) -> Text {
   warnings = old_price_warnings(compared)
   var rows: List<List<Text>> = [
     price_row(compared, "Old price", compared.old_price, compared.old_order.per_unit(), warnings),
   ]
-  if compared.advice is :charge(price) {
-    change = against_old_price(price, compared.old_price)
-    rows.push(price_row(compared, "New price", price, compared.product.listing.leaves(price), [
-      change,
-    ]))
-  }
+  if compared.advice is :charge(price) { rows.push(suggestion_row(compared, "New price", price)) }
+  if compared.tag_price is some(tag) { rows.push(suggestion_row(compared, "Tag price", tag)) }
 
   unicode.format_table(rows, [:left, :right, :left, :right])
 }
@@ -72,6 +73,10 @@ fn worst_order_lines(compared: Comparison) -> Text {
   var text = worst_order_line("old", compared.old_order)
   if compared.advice is :charge(price) {
     text.add(worst_order_line("new", compared.product.listing.worst_order(price)))
+  }
+
+  if compared.tag_price is some(tag) {
+    text.add(worst_order_line("tag", compared.product.listing.worst_order(tag)))
   }
 
   text

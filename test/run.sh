@@ -61,3 +61,6 @@ grep -qF 'missing.csv: no such file' err
 
 expect_exit 2 market.json
 expect_exit 3 market.json products.csv > /dev/full
+
+expect_exit 0 --help > out
+grep -qF -- '--ending DIGITS' out
