@@ -1,7 +1,7 @@
 #!/usr/bin/env python3
 """Checks the built program's report against the old routine, for every order at every price.
 
-Each report is compared word for word, with and without --all-dips.
+Each report is compared word for word, with and without --all-dips and --ending.
 """
 
 import csv
@@ -82,13 +82,20 @@ def price_line(label, price, kept, target):
     return f"{label} price {rp(price)} leaves {rp(kept)} {remark}"
 
 
-def advice_line(payouts, target, old_price):
-    for price, kept in payouts.items():
-        if kept >= target:
-            change = f"{rp(abs(price - old_price))} {'more' if price > old_price else 'less'}"
-            remark = f"charge {change}" if price != old_price else "same price"
-            return f"{price_line('New', price, kept, target)}; {remark}"
+def suggestions(payouts, target, ending):
+    """The new price and the tag price by their labels, where there are any."""
+    enough = [price for price, kept in payouts.items() if kept >= target]
+    tags = [price for price in enough if ending and f"{price:06}".endswith(ending)]
+    return {label: prices[0] for label, prices in (("new", enough), ("tag", tags)) if prices}
 
+
+def suggestion_line(label, price, kept, target, old_price):
+    change = f"{rp(abs(price - old_price))} {'more' if price > old_price else 'less'}"
+    remark = f"charge {change}" if price != old_price else "same price"
+    return f"{price_line(label.title(), price, kept, target)}; {remark}"
+
+
+def shortfall_line(payouts, target):
     if not payouts:
         reason = "The ceiling is below the lowest price that can be listed."
         return f"No price: {rp(target)} short. {reason}"
@@ -118,17 +125,19 @@ def limit_lines(market, product):
     return []
 
 
-def advice_lines(market, product, payouts, old_price):
+def advice_lines(market, product, payouts, old_price, ending):
     target, sizes, terms = int(product["target"]), order_sizes(product), deductions(market, product)
-    advice = advice_line(payouts, target, old_price)
-    if sizes[-1] == 1:
-        return [advice]
-
-    old_order = order_line("old", worst_order(old_price, sizes, terms))
-    for price, kept in payouts.items():
-        if kept >= target:
-            return [advice, old_order, order_line("new", worst_order(price, sizes, terms))]
-    return [old_order, advice, *limit_lines(market, product)]
+    suggested = suggestions(payouts, target, ending)
+    lines = [
+        suggestion_line(label, price, payouts[price], target, old_price)
+        for label, price in suggested.items()
+    ]
+    if sizes[-1] > 1:
+        for label, price in {"old": old_price, **suggested}.items():
+            lines.append(order_line(label, worst_order(price, sizes, terms)))
+    if not suggested:
+        lines += [shortfall_line(payouts, target), *limit_lines(market, product)]
+    return lines
 
 
 def dip_line(dip):
@@ -138,7 +147,7 @@ def dip_line(dip):
     return f"! Dip: charging {prices} {rp(dip.loss)} less than charging {rp(dip.peak)}"
 
 
-def expected_report(market, products, payouts_by_product, all_dips):
+def expected_report(market, products, payouts_by_product, all_dips, ending):
     lines, priced, missed = [], 0, 0
     for product, payouts in zip(products, payouts_by_product):
         target, ceiling = int(product["target"]), int(product["ceiling"])
@@ -151,7 +160,7 @@ def expected_report(market, products, payouts_by_product, all_dips):
             price_line("Old", old_price, old_payout, target)
             + "; above the ceiling" * (old_price > ceiling)
             + "; in a dip" * any(dip.first <= old_price <= dip.last for dip in dips),
-            *advice_lines(market, product, payouts, old_price),
+            *advice_lines(market, product, payouts, old_price, ending),
             *map(dip_line, dips),
             "",
         ]
@@ -168,8 +177,16 @@ def as_read(market):
     return json.loads(json.dumps(market), parse_float=Decimal)
 
 
+def some_endings(payouts_by_product):
+    """Two endings. They're mostly those of permitted prices, as few others would give a tag."""
+    rng = random.Random(str(payouts_by_product))
+    prices = [price for payouts in payouts_by_product for price in payouts] or [0]
+    price = rng.choice(prices) + (rng.random() < 0.1)
+    return f"{rng.choice(prices):06}"[-rng.randint(1, 2):], f"{price:06}"[-rng.randint(3, 6):]
+
+
 def check(market, products):
-    """Returns the lines of both reports, once they're found to be right."""
+    """Returns the lines of all the reports, once they're found to be right."""
     Path("market.json").write_text(json.dumps(market))
     with open("products.csv", "w", newline="") as file:
         writer = csv.DictWriter(file, COLUMNS)
@@ -178,11 +195,13 @@ def check(market, products):
 
     payouts = [every_payout(as_read(market), product) for product in products]
     checked = []
-    for flags in ([], ["--all-dips"]):
+    short, long = some_endings(payouts)
+    for all_dips, ending in ((False, None), (True, None), (False, short), (True, long)):
+        flags = ["--all-dips"] * all_dips + ["--ending", ending] * bool(ending)
         command = [os.environ["PROGRAM"], *flags, "market.json", "products.csv"]
         run = subprocess.run(command, capture_output=True, text=True)
         printed = [" ".join(line.split()) for line in run.stdout.splitlines()]
-        expected = expected_report(as_read(market), products, payouts, all_dips=bool(flags))
+        expected = expected_report(as_read(market), products, payouts, all_dips, ending)
         if (run.returncode, run.stderr, printed) != (0, "", expected):
             changes = list(difflib.unified_diff(expected, printed, "expected", "printed", n=1))
             sys.exit("\n".join([f"{flags} {market} {products}", run.stderr, *changes[:20]]))
@@ -279,5 +298,6 @@ for words in (
     "The most you can keep", "The ceiling is below", "leaves Rp1 less", "up to Rp2 less",
     "orders of 2 units", "orders of 1 to", "1 unit leaves", "units leave -Rp",
     "Limiting orders to 1 unit ", "Limiting orders to 2 units",
+    "Tag price", "at the tag price",
 ):
     assert any(words in line for line in seen), f"no generated report says {words!r}"

@@ -36,6 +36,14 @@ expect_exit 0 market.json products.csv > out
 grep -qF 'Products priced: 10.001 of 10.002.' out
 [ "$(grep -c '^  New price' out)" = 10001 ] || { echo "a product's price is missing" >&2; exit 1; }
 
+# Trying each price, or each remainder of six digits, would take far longer than this.
+(ulimit -t 30; expect_exit 0 --ending 999999 market.json products.csv > out)
+[ "$(grep -c '^  Tag price .*999\.999  leaves' out)" = 10001 ]
+
+sed 's/"markup_percent"/"price_step": 2, &/' market.json > even.json
+(ulimit -t 30; expect_exit 0 --ending 999999 even.json products.csv > out)
+[ "$(grep -c '^  Tag price' out)" = 0 ]
+
 sample=$(dirname "$0")/../sample/marketplace.json
 {
   echo name,target,ceiling,category,shipping,voucher,max_units
@@ -55,6 +63,9 @@ END
 
 (ulimit -t 30; expect_exit 0 market.json hundreds.csv > out)
 grep -qF 'Products priced: 2 of 3.' out
+
+(ulimit -t 30; expect_exit 0 --ending 900 market.json hundreds.csv > out)
+[ "$(grep -c '^  Worst order at the tag price' out)" = 2 ]
 
 expect_exit 2 market.json missing.csv
 grep -qF 'missing.csv: no such file' err
