@@ -52,18 +52,75 @@ pub fn Prices.with_remainder(self, divisor: Step, remainder: Rupiah) -> Prices? 
 
   // The remainders repeat after this distance, and no sooner.
   var cycle = @gap
-  while cycle % divisor != 0 { cycle += @gap }
+  while cycle % divisor != 0 {
+    invariant cycle % @gap == 0 and is_before_repeat(cycle, @gap, divisor)
+
+    cycle += @gap
+  }
 
   var first: Int = @first
   while first <= @last and first - @first < cycle {
+    invariant first >= @first and (first - @first) % @gap == 0
+    invariant every price: Rupiah {
+      if @has(price) and price < first { price % divisor != remainder }
+    }
+
     if first % divisor == remainder {
-      return Prices { first, last: @last - (@last - first) % cycle, gap: cycle }
+      found = Prices { first, last: @last - (@last - first) % cycle, gap: cycle }
+      prove every price: Rupiah {
+        found.has(price) == (@has(price) and price % divisor == remainder)
+      } by {
+        if price >= first { repeats_each_cycle(first, price, @gap, divisor, cycle) }
+      }
+
+      return found
     }
 
     first += @gap
   }
 
+  prove every price: Rupiah {
+    if @has(price) { price % divisor != remainder }
+  } by {
+    if @has(price) {
+      cycles_change_nothing(@first, price, @gap, cycle)
+      cycles_change_nothing(@first, price, divisor, cycle)
+      prove @has(@first + (price - @first) % cycle)
+    }
+  }
+
   none
+}
+
+spec fn is_multiple_of_both(distance: Int, gap: Gap, divisor: Step) -> Bool {
+  distance % gap == 0 and distance % divisor == 0
+}
+
+// No shorter distance between two prices is a multiple of `divisor`.
+spec fn is_before_repeat(distance: Int, gap: Gap, divisor: Step) -> Bool {
+  every shorter in 1..distance { not is_multiple_of_both(shorter, gap, divisor) }
+}
+
+// Going back by whole cycles keeps a price's remainder by any factor of the cycle.
+proof fn cycles_change_nothing(start: Rupiah, price: Rupiah, factor: Gap, cycle: Gap) {
+  require start <= price, cycle % factor == 0
+  claim (price - start) % cycle % factor == (price - start) % factor
+  claim (start + (price - start) % cycle) % factor == price % factor
+}
+
+// The later prices that have the same remainder as `start` are whole cycles from it.
+proof fn repeats_each_cycle(start: Rupiah, price: Rupiah, gap: Gap, divisor: Step, cycle: Gap) {
+  require start <= price, is_multiple_of_both(cycle, gap, divisor)
+  require is_before_repeat(cycle, gap, divisor)
+  claim ((price - start) % cycle == 0)
+    == ((price - start) % gap == 0 and price % divisor == start % divisor)
+
+  cycles_change_nothing(start, price, gap, cycle)
+  cycles_change_nothing(start, price, divisor, cycle)
+  spec rest = (price - start) % cycle
+  prove rest == 0 or not is_multiple_of_both(rest, gap, divisor)
+  prove if price % divisor == start % divisor { (price - start) % divisor == 0 }
+  prove if (price - start) % divisor == 0 { price % divisor == start % divisor }
 }
 
 pub fn Prices.middle(self) -> Rupiah { (@first + @last) / 2 }
