@@ -82,11 +82,7 @@ pub fn Prices.with_remainder(self, divisor: Step, remainder: Rupiah) -> Prices? 
   prove every price: Rupiah {
     if @has(price) { price % divisor != remainder }
   } by {
-    if @has(price) {
-      cycles_change_nothing(@first, price, @gap, cycle)
-      cycles_change_nothing(@first, price, divisor, cycle)
-      prove @has(@first + (price - @first) % cycle)
-    }
+    if @has(price) { prove @has(@first + (price - @first) % cycle) }
   }
 
   none
@@ -119,8 +115,6 @@ proof fn repeats_each_cycle(start: Rupiah, price: Rupiah, gap: Gap, divisor: Ste
   cycles_change_nothing(start, price, divisor, cycle)
   spec rest = (price - start) % cycle
   prove rest == 0 or not is_multiple_of_both(rest, gap, divisor)
-  prove if price % divisor == start % divisor { (price - start) % divisor == 0 }
-  prove if (price - start) % divisor == 0 { price % divisor == start % divisor }
 }
 
 pub fn Prices.middle(self) -> Rupiah { (@first + @last) / 2 }
