@@ -25,6 +25,20 @@ Rounding alone can make thousands of dips of Rp1, which only `--all-dips` lists.
 
 The exit code is 0 for a report, even if a target is out of reach, 1 if the old routine disagrees with the search, 2 for bad input, and 3 if the report couldn't be written.
 
+## Prices that end in 900
+`--ending DIGITS` also suggests a *tag price*, which is the new price raised to the next one with that ending:
+
+    tmp/keeps --ending 900 sample/marketplace.json sample/products.csv
+
+    Kemeja batik: target Rp88.000, ceiling Rp125.000
+      Old price  Rp101.200  leaves  Rp87.806  Rp194 short; in a dip
+      New price   Rp98.100  leaves  Rp88.021  Rp21 over; charge Rp3.100 less
+      Tag price   Rp98.900  leaves  Rp88.749  Rp749 over; charge Rp2.300 less
+
+The ending is one to six plain digits. Leading zeros count, so `000` asks for whole thousands, and a shorter price is read with zeros in front. A new price that has the ending is its own tag price. For orders of several units, the worst order at the tag price is shown too. The option adds little time, and can be used with `--all-dips`.
+
+A tag price always meets the target and is permitted. If the next price with the ending falls short in a dip, or isn't a multiple of the price step, the tag price is the first one after it that will do. If there's none within the ceiling, the row is left out. So with the sample's step of Rp100, `--ending 99` never gives one.
+
 ## Orders of several units
 A product can allow orders from `min_units` to `max_units`:
 
@@ -86,18 +100,19 @@ The older Python module, [legacy/seller_pricing.py](legacy/seller_pricing.py), s
 **Proved,** of that copy, for all fees and products that the program accepts:
 - It follows the rules for fees and vouchers above, at every price (src/fee_rules.stet).
 - The worst order is an allowed one, no other leaves less per unit, and no smaller one ties with it (src/orders.stet).
-- A suggested price is permitted, and every allowed order at it leaves the target for each unit. At each lower permitted price, some allowed order doesn't (src/advice.stet).
-- No price is suggested only when no permitted price meets the target. If any price is permitted, the shortfall is exactly what the best one lacks.
+- A new price is permitted, and every allowed order at it leaves the target for each unit. At each lower permitted price, some allowed order doesn't (src/advice.stet).
+- No new price is suggested only when no permitted price meets the target. If any price is permitted, the shortfall is exactly what the best one lacks.
+- A tag price has the ending, is permitted, and every allowed order at it leaves the target for each unit. It's the lowest such price, and is missing only when there's none. It's never below the new price, or given without one.
 - Entering the limit that's named gives a price, and no higher maximum does. If there's neither a price nor a limit, no lower maximum gives a price.
 - A dip begins and ends at permitted prices, and each permitted price in it leaves less than the cheaper price named with it. Each permitted price that leaves over Rp1 less than a cheaper one is in a dip, and no dip of only Rp1 is listed. With `--all-dips`, each that leaves Rp1 less is in a dip too.
-- The report is written from that advice and those dips, for each product that was read, and is then printed unchanged (src/main.stet).
+- The report is written from that advice, that tag price and those dips, for each product that was read, and is then printed unchanged. The advice and the dips don't depend on `--ending` (src/main.stet).
 - The old price gets the warning "in a dip" just when it's in a listed dip, counting both ends, and "above the ceiling" just when it's above it (src/report.stet).
 
-These proofs begin once the files are read, and stop where the figures are put into words. They don't say that a run ends with a report.
+These proofs begin once the files and the options are read, and stop where the figures are put into words. They don't say that a run ends with a report.
 
-**Checked on every run:** the Python routine works out every allowed order at each price that the report uses, at the permitted price just under each suggestion, and at the price that a limit would give. If it differs from the copy by a rupiah, there's no report. It's proved that this check is made for each of those orders, that the old price is what the Python returned, and that its worst order is the worst of the Python's payouts (src/comparison.stet).
+**Checked on every run:** the Python routine works out every allowed order at each price that the report uses, including the tag price, at the permitted price just under each new price, and at the price that a limit would give. If it differs from the copy by a rupiah, there's no report. It's proved that this check is made for each of those orders, that the old price is what the Python returned, and that its worst order is the worst of the Python's payouts (src/comparison.stet).
 
 **Only tested:**
-- That the Python agrees with the copy at all other prices, which "no lower price", "no higher limit", the shortfall and the dips rely on. The tests compare them at every price under Rp700, at prices 0.1% apart up to a trillion, and on both sides of where generated bands and vouchers start. A special case in the Python for a narrower range of prices, or for particular rates, could still be missed, so make any change to its arithmetic in src/fees.stet and src/fee_rules.stet too.
-- Reading the files and wording the report, which includes showing each figure in its place. test/every_price.py puts every allowed order at every permitted price through the Python, and compares the built program's whole report, with and without `--all-dips`. It does so for the sample, and for generated marketplaces with prices of up to a trillion.
+- That the Python agrees with the copy at all other prices, which "no lower price", "no higher limit", passing over a price with the ending, the shortfall and the dips rely on. The tests compare them at every price under Rp700, at prices 0.1% apart up to a trillion, and on both sides of where generated bands and vouchers start. A special case in the Python for a narrower range of prices, or for particular rates, could still be missed, so make any change to its arithmetic in src/fees.stet and src/fee_rules.stet too.
+- Reading the files and the ending's digits, and wording the report, which includes showing each figure in its place. test/every_price.py puts every allowed order at every permitted price through the Python, and compares the built program's whole report, with and without `--all-dips` and `--ending`. It does so for the sample, and for generated marketplaces with prices of up to a trillion.
 - The Python module itself, against figures that were worked out by hand.
