@@ -22,6 +22,7 @@ What a price *leaves* is what its worst order leaves per unit, rounded down.
 ## Other rules
 - The old price is the target plus the markup, raised to the next price that the marketplace can list. It ignores the ceiling, and is shown for comparison even when no price is suggested.
 - A tag price that meets the target is suggested even if it's in a dip, and its row has no warning of that.
+- If `--ending` is given more than once, only the last is read.
 - The old price's worst order is shown even if that order comes to more than a trillion.
 - Orders tie for worst when they leave the same per unit after rounding down. A dip's loss is per unit too, so a dip of Rp1 can cost an order more than Rp1.
 - A voucher is taken to be used whenever the order's total qualifies, and is never worth more than that total. Flat fees are still charged, so a payout can be negative.
