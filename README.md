@@ -103,16 +103,21 @@ The older Python module, [legacy/seller_pricing.py](legacy/seller_pricing.py), s
 - A new price is permitted, and every allowed order at it leaves the target for each unit. At each lower permitted price, some allowed order doesn't (src/advice.stet).
 - No new price is suggested only when no permitted price meets the target. If any price is permitted, the shortfall is exactly what the best one lacks.
 - A tag price has the ending, is permitted, and every allowed order at it leaves the target for each unit. It's the lowest such price, and is missing only when there's none. It's never below the new price, or given without one.
-- Entering the limit that's named gives a price, and no higher maximum does. If there's neither a price nor a limit, no lower maximum gives a price.
-- A dip begins and ends at permitted prices, and each permitted price in it leaves less than the cheaper price named with it. Each permitted price that leaves over Rp1 less than a cheaper one is in a dip, and no dip of only Rp1 is listed. With `--all-dips`, each that leaves Rp1 less is in a dip too.
-- The report is written from that advice, that tag price and those dips, for each product that was read, and is then printed unchanged. The advice and the dips don't depend on `--ending` (src/main.stet).
+- Entering the limit that's named gives a price, and no higher maximum does. If there's neither a price nor a limit, no lower maximum gives a price. Changing a product's maximum to try another is only tested.
+- A dip begins and ends at permitted prices, and each permitted price in it leaves less than the cheaper price named with it. Each permitted price that leaves over Rp1 less than a cheaper one is in a dip, and no dip of only Rp1 is listed unless you give `--all-dips`. Then each price that leaves Rp1 less is in a dip too.
+- The report is written from these results, for each product that was read, and is then printed unchanged. `--ending` changes no new price, shortfall, limit or dip (src/main.stet).
 - The old price gets the warning "in a dip" just when it's in a listed dip, counting both ends, and "above the ceiling" just when it's above it (src/report.stet).
 
 These proofs begin once the files and the options are read, and stop where the figures are put into words. They don't say that a run ends with a report.
 
-**Checked on every run:** the Python routine works out every allowed order at each price that the report uses, including the tag price, at the permitted price just under each new price, and at the price that a limit would give. If it differs from the copy by a rupiah, there's no report. It's proved that this check is made for each of those orders, that the old price is what the Python returned, and that its worst order is the worst of the Python's payouts (src/comparison.stet).
+**Checked on every run:** the Python works out every allowed order at the prices below. If it differs from the copy by a rupiah, there's no report. It's proved that none of these checks is skipped (src/comparison.stet).
+- The new price, the permitted price just under it, and the tag price.
+- Where the target is out of reach, the price that leaves most, and a price that meets the target under the limit that's named.
+- For each dip, the price in it that leaves least, and the cheaper price named with it.
+
+The old price and its payouts come from the Python alone, and aren't compared with the copy. It's proved that the old price is what the Python returned, and that its worst order is the worst of the Python's payouts.
 
 **Only tested:**
-- That the Python agrees with the copy at all other prices, which "no lower price", "no higher limit", passing over a price with the ending, the shortfall and the dips rely on. The tests compare them at every price under Rp700, at prices 0.1% apart up to a trillion, and on both sides of where generated bands and vouchers start. A special case in the Python for a narrower range of prices, or for particular rates, could still be missed, so make any change to its arithmetic in src/fees.stet and src/fee_rules.stet too.
+- That the Python agrees with the copy at all other prices. That's needed for the new price and the tag price to be the lowest, for the limit to be the highest, and for the shortfall and the dips, including where each begins and ends. The tests compare them at every price under Rp700, at prices 0.1% apart up to a trillion, and on both sides of where generated bands and vouchers start. A special case in the Python for a narrower range of prices, or for particular rates, could still be missed, so make any change to its arithmetic in src/fees.stet and src/fee_rules.stet too.
 - Reading the files and the ending's digits, and wording the report, which includes showing each figure in its place. test/every_price.py puts every allowed order at every permitted price through the Python, and compares the built program's whole report, with and without `--all-dips` and `--ending`. It does so for the sample, and for generated marketplaces with prices of up to a trillion.
 - The Python module itself, against figures that were worked out by hand.
