@@ -103,7 +103,7 @@ The older Python module, [legacy/seller_pricing.py](legacy/seller_pricing.py), s
 - A new price is permitted, and every allowed order at it leaves the target for each unit. At each lower permitted price, some allowed order doesn't (src/advice.stet).
 - No new price is suggested only when no permitted price meets the target. If any price is permitted, the shortfall is exactly what the best one lacks.
 - A tag price has the ending, is permitted, and every allowed order at it leaves the target for each unit. It's the lowest such price, and is missing only when there's none. It's never below the new price, or given without one.
-- Entering the limit that's named gives a price, and no higher maximum does. If there's neither a price nor a limit, no lower maximum gives a price. Changing a product's maximum to try another is only tested.
+- Entering the limit that's named gives a price, and no higher maximum does. If there's neither a price nor a limit, no lower maximum gives a price. The small step that puts each trial maximum on the product is only tested.
 - A dip begins and ends at permitted prices, and each permitted price in it leaves less than the cheaper price named with it. Each permitted price that leaves over Rp1 less than a cheaper one is in a dip, and no dip of only Rp1 is listed unless you give `--all-dips`. Then each price that leaves Rp1 less is in a dip too.
 - The report is written from these results, for each product that was read, and is then printed unchanged. `--ending` changes no new price, shortfall, limit or dip (src/main.stet).
 - The old price gets the warning "in a dip" just when it's in a listed dip, counting both ends, and "above the ceiling" just when it's above it (src/report.stet).
