@@ -1,5 +1,31 @@
 # Reviews
 
+## 2027-01-08, second review, at dc283c1
+No new bug was found. The code is the same as in the first review, below, and its two bugs still happen. This one looked where that one didn't.
+
+### For the owner to decide
+The program keeps to README.md and NOTES.md in each of these.
+1. **Two stray quotes can drop a product with no warning.** Here they're ditto marks, typed by hand in a column that's ignored:
+
+       name,target,ceiling,category,shipping,voucher,notes
+       Keripik tempe,8000,15000,food,,,new recipe
+       Keripik pisang,9000,15000,food,,,"
+       Keripik singkong,7000,15000,food,,,"
+
+   With sample/marketplace.json, Keripik singkong is left out, the report says "Products priced: 2 of 2", and the exit code is 0. That's the right reading of CSV, where all between the quotes is one cell, and a spreadsheet wouldn't save a ditto mark that way. Should the report say when a cell has swallowed a line that looks like a product?
+2. **`--all-dips` has no limit on memory either, and README.md gives only its time.** With uncapped fees of 8.25% and 4%, the second rounded up, a step of Rp1 and a ceiling of Rp1 billion, one product has 2.5 million dips. That took 29 s, with peaks of about 500 MB in the program and 500 MB in its Python. Memory grows with the dips, and nothing is printed until the end, so a run that uses it all up would give no report. When the Python was killed during a call, there was a panic and exit code 101, which README.md doesn't list. No figure was shown. Is it enough to say so in README.md?
+3. **Thousands of bands are slow for orders of several units.** Take a table of flat fees with 3,000 bands each: commission rises by Rp500 every Rp10.000, and shipping by Rp300 every Rp7.000. With a ceiling of Rp10 million, one product took 3 s for one unit, and 131 s for 1 to 10 units. With 1,000 bands each, it took 0.6 s and 19 s. It isn't counted as a bug, since a marketplace is unlikely to have so many. Does any?
+
+### What was tried
+- 4,000 generated products' files, most of them then damaged by a character or two or cut short, against Python's CSV reader. They had all four separators, shuffled columns and awkward quoted text. No accepted file was read differently. The program refused 61 that Python takes, for a stray quote or a lone CR.
+- The marketplace's file with Indonesian thousands marks in amounts, as in `100.000`, and with nulls, quoted numbers, exponents, and a category repeated by way of an escape. Each was refused or read rightly.
+- A name of 10 MB, 100,000 extra columns, 3 million blank rows, Excel's `sep=;` line, and names with emoji, line breaks and marks that turn the text's direction.
+- Where it runs: an empty or odd environment, a link on the PATH, a moved or renamed program, closed standard streams, a file name that isn't UTF-8, and 40 runs at once. Also signals to the program and to its Python. Killing the Python between calls left the report the same.
+- Twenty ways to write the options, prices and targets of Rp0, and the largest markup, step and flat fees together.
+- README.md's times for `--all-dips` and for fees of nearly 100%, which held, and the 15 given cases, which pass.
+
+README.md's "How sure it is" wasn't checked again, as the issue asked.
+
 ## 2027-01-08, at 326b119
 Two small bugs, both in reading the products' file. None was found in the prices, shortfalls, limits, dips or tag prices. The examples use sample/marketplace.json unless they say otherwise.
 
