@@ -510,3 +510,31 @@ test "an ending that the price step rules out leaves the report as it was" {
   expect keeps_sheet(sample_market, sheet, ["--ending", "99"]) == 0
   expect Stdout.out == without + without
 }
+
+test "a zero-width character beside a cell hides neither a column nor a category" {
+  sheet = """
+    name,target,ceiling,category,shipping,voucher,\u{2060} min_units,max_units\u{200b}
+    Kopi Toraja,70000,100000,food,gratis-ongkir,HEMAT10,,3
+    \u{200c} Keripik tempe\u{200d},\u{feff}8000,15000 \u{2060}\u{a0},food\u{200b},,,1\u{200b},
+    """
+
+  expect keeps_sheet(sample_market, sheet) == 0
+  expect Stdout.out == """
+    Kopi Toraja: target Rp70.000, ceiling Rp100.000, orders of 1 to 3 units
+      Old price  Rp80.500  leaves  Rp65.848  Rp4.152 short
+      New price  Rp85.600  leaves  Rp70.059  Rp59 over; charge Rp5.100 more
+      Worst order at the old price: 2 units leave Rp131.696
+      Worst order at the new price: 2 units leave Rp140.118
+      ! Dip: charging Rp30.000 to Rp30.500 leaves up to Rp533 less than charging Rp29.900
+      ! Dip: charging Rp50.000 to Rp54.400 leaves up to Rp3.663 less than charging Rp49.900
+      ! Dip: charging Rp75.000 to Rp76.000 leaves up to Rp881 less than charging Rp74.900
+
+    Keripik tempe: target Rp8.000, ceiling Rp15.000
+      Old price  Rp9.200  leaves  Rp7.559  Rp441 short
+      New price  Rp9.700  leaves  Rp8.038  Rp38 over; charge Rp500 more
+
+    Products priced: 2 of 2. Old prices that fall short: 2.
+    Dips of only Rp1 are left out. --all-dips lists them.
+
+    """
+}
