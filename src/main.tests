@@ -1,6 +1,7 @@
 // These tests run the real main, and the real Python, on a fake disk.
 import system { FakeDisk, FakeEnv, FakeLog, FakeStdout }
 import ./legacy { Legacy }
+import ./sheets { Padding, full_sheet, separators, written }
 
 with Env = FakeEnv.new(),
   Fs, Disk = FakeDisk.new(),
@@ -537,4 +538,18 @@ test "a zero-width character beside a cell hides neither a column nor a category
     Dips of only Rp1 are left out. --all-dips lists them.
 
     """
+}
+
+// The report for a sheet that has to be accepted, on the sample's fees.
+fn report_on(sheet: Str, flags: [Text] = []) -> Text {
+  Stdout.out.clear()
+  expect keeps_sheet(sample_market, sheet, flags) == 0
+  Stdout.out.utf8() else panic("a report is UTF-8")
+}
+
+test "spaces around a cell never change the report" (paddings: List<Padding>) {
+  plain = report_on(written(full_sheet, ","))
+  for separator in separators {
+    expect report_on(written(full_sheet, separator, paddings)) == plain
+  }
 }
