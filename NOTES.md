@@ -30,7 +30,8 @@ What a price *leaves* is what its worst order leaves per unit, rounded down.
 - One bad row stops the whole report. A row is bad if it has more or fewer cells than the header, has no name, names a category, program or voucher that the marketplace lacks, or has top commission and shipping rates that add up to 100% or more.
 - An unknown name in the marketplace's file is refused. Extra columns and blank rows in the products' file are ignored, but a header that repeats one of the eight columns is refused.
 - The products' separator is whichever of a comma, a semicolon, a tab and a bar splits the header into its columns.
-- Spaces of any kind around a cell are ignored, and so are capitals in the header. An empty shipping or voucher cell always means none, even if the marketplace has an entry named "".
+- Spaces are Unicode's, and also U+200B to U+200D, U+2060 and U+FEFF. They're ignored around a cell, and stay inside its text.
+- Capitals in the header are ignored. An empty shipping or voucher cell always means none, even if the marketplace has an entry named "".
 
 ### Decided by the owner
 - The rates come from a file, and the sample's are made up. The voucher comes off first, and commission and shipping are charged on what the buyer then pays. A band's rate applies to that whole amount, and not just to the part inside the band.

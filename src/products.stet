@@ -41,10 +41,12 @@ data Header {
   max_units: Int?,
 }
 
-// `is_blank` also counts zero-width characters, which `unicode.trim` would leave.
-fn trimmed(cell: Str) -> Str {
-  if cell.is_blank() { "" } else { unicode.trim(cell) }
+// Zero-width characters count, as they do for `is_blank`. `unicode.trim` would leave them.
+fn is_space(c: Char) -> Bool {
+  c.is_space() or c is '\u{200b}'..='\u{200d}' | '\u{2060}' | '\u{feff}'
 }
+
+fn trimmed(cell: Str) -> Str { unicode.trim_where(cell, is_space) }
 
 fn find_optional_column(names: [Text], column: Str, line: Int) -> Int? {
   if names.count(name => name == column) > 1 {

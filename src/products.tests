@@ -1,5 +1,6 @@
 import ./fees { Band, Fee, Voucher }
 import ./samples { cliff, singly }
+import ./sheets { spaces }
 
 const free_shipping = Fee { bands: [Band { percent: 4 }] }
 const five_off = Voucher { flat: 5_000 }
@@ -98,6 +99,13 @@ test "spaces of any kind around a cell are ignored" {
   space = each(" ", "\t", "\u{a0}", "\u{202f}", "\u{3000}")
   text = "{header}Kopi,85000,99000,food,,".replace(",", "{space},{space}")
   expect parse(text, market) == [kopi]
+}
+
+test "a space inside a cell's text stays, even one that can't be seen" {
+  space = each(spaces)
+  name = "Ko{space}pi"
+  expect parse("{header}{name},85000,99000,food,,", market) == [Product { ..kopi, name }]
+  expect parse("{header}Kopi,85000,99000,fo{space}od,,", market) fails BadRow { line: 2, .. }
 }
 
 test "a misspelled name never means that there's no fee" {
