@@ -101,6 +101,10 @@ test "spaces of any kind around a cell are ignored" {
   expect parse(text, market) == [kopi]
 }
 
+test "tabs that line up a header don't hide its bars" {
+  expect parse(header.replace(",", "\t|\t") + "Kopi|85000|99000|food||", market) == [kopi]
+}
+
 test "a space inside a cell's text stays, even one that can't be seen" {
   space = each(spaces)
   name = "Ko{space}pi"
