@@ -105,6 +105,19 @@ test "tabs that line up a header don't hide its bars" {
   expect parse(header.replace(",", "\t|\t") + "Kopi|85000|99000|food||", market) == [kopi]
 }
 
+test "no kind of space around a row's cells is taken for the separator" {
+  separator = each(sheets.separators)
+  space = "{each(spaces)}".replace(separator, "")
+  padded_line = each(0..=1)
+  var text = ""
+  for at, line in "{header}Kopi,85000,99000,food,,".lines() {
+    between = if at == padded_line { space + separator + space } else { separator }
+    text.add(line.replace(",", between) + "\n")
+  }
+
+  expect parse(text, market) == [kopi]
+}
+
 test "a space inside a cell's text stays, even one that can't be seen" {
   space = each(spaces)
   name = "Ko{space}pi"
