@@ -29,7 +29,7 @@ What a price *leaves* is what its worst order leaves per unit, rounded down.
 - Dips are marked from the lowest permitted price to the ceiling, whatever the target. One that goes on past the ceiling is cut off there.
 - One bad row stops the whole report. A row is bad if it has more or fewer cells than the header, has no name, names a category, program or voucher that the marketplace lacks, or has top commission and shipping rates that add up to 100% or more.
 - An unknown name in the marketplace's file is refused. Extra columns and blank rows in the products' file are ignored, but a header that repeats one of the eight columns is refused.
-- The products' separator is whichever of a comma, a semicolon, a tab and a bar splits the header into its columns.
+- The products' separator is the first of a comma, a semicolon, a bar and a tab that splits the header into its columns. A tab that isn't the separator is a space.
 - Spaces are Unicode's, and also U+200B to U+200D, U+2060 and U+FEFF. They're ignored around a cell, and stay inside its text.
 - Capitals in the header are ignored. An empty shipping or voucher cell always means none, even if the marketplace has an entry named "".
 

@@ -14,7 +14,9 @@ pub BadRow is Shown {
 }
 
 const columns: List<Text> = ["name", "target", "ceiling", "category", "shipping", "voucher"]
-const separators: List<csv.Separator> = [',', ';', '\t', '|']
+
+// The first wins a tie, so the tab is last: it may be only a space around one of the others.
+const separators: List<csv.Separator> = [',', ';', '|', '\t']
 
 // The amounts are text because a CSV number would take 85.000, Indonesian for 85 thousand, as 85.
 data Row {
