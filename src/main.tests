@@ -553,3 +553,22 @@ test "spaces around a cell never change the report" (paddings: List<Padding>) {
     expect report_on(written(full_sheet, separator, paddings)) == plain
   }
 }
+
+test "a misspelled column is named as ignored" {
+  sheet = """
+    SKU,name,target,ceiling,category,shipping,voucher, max units ,,SKU
+    K1,Kopi Toraja,70000,100000,food,gratis-ongkir,HEMAT10,3,,K2
+    """
+
+  expect report_on(sheet) == """
+    Kopi Toraja: target Rp70.000, ceiling Rp100.000
+      Old price  Rp80.500  leaves  Rp72.609  Rp2.609 over
+      New price  Rp77.700  leaves  Rp70.040  Rp40 over; charge Rp2.800 less
+      ! Dip: charging Rp30.000 to Rp31.200 leaves up to Rp1.104 less than charging Rp29.900
+
+    Products priced: 1 of 1. Old prices that fall short: 0.
+    Dips of only Rp1 are left out. --all-dips lists them.
+    Columns ignored: "SKU", "max units", "SKU".
+
+    """
+}
