@@ -572,3 +572,32 @@ test "a misspelled column is named as ignored" {
 
     """
 }
+
+// How an extra column's title is typed, and how the report has to show it.
+table Title     | typed: Str          | shown: Str {
+  untitled      | ""                  | ""
+  capitals      | "SKU"               | "SKU"
+  misspelled    | "Max units"         | "Max units"
+  longer        | "names"             | "names"
+  split_unseen  | "max_\u{200b}units" | "max_\u{200b}units"
+  with_controls | "\x1b[2J\u{202e}"   | "\u{fffd}[2J\u{fffd}"
+}
+
+test "the report names just the columns that have a title and weren't read" (
+  extra_columns: List<(u8, Title)>,
+  paddings: List<Padding>,
+) {
+  var rows = copy full_sheet, titles = List.filled(full_sheet[0].size, Title.untitled)
+  for (position, title) in extra_columns {
+    column = Int(position) % (titles.size + 1)
+    titles.insert(column, title)
+    for at, edit row in rows {
+      row.insert(column, if at == 0 { title.typed } else { "5" })
+    }
+  }
+
+  named = titles.filter(title => title != :untitled).map(title => "\"{title.shown}\"")
+  last_line = if named.is_empty() { "" } else { "Columns ignored: {named.join(", ")}.\n" }
+  plain = report_on(written(full_sheet, ","))
+  expect report_on(written(rows, ",", paddings)) == plain + last_line
+}
