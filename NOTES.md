@@ -18,6 +18,8 @@ What a price *leaves* is what its worst order leaves per unit, rounded down.
 7. If I enter the limit on orders that the report names, I get a price. With any higher one, I don't.
 8. Every tag price ends in the digits that I asked for.
 9. `--ending` changes none of the report's other figures.
+10. Spaces around a cell, seen or unseen, never change the report.
+11. If I get a report, every column with a title was either read or is named in it as ignored.
 
 ## Other rules
 - The old price is the target plus the markup, raised to the next price that the marketplace can list. It ignores the ceiling, and is shown for comparison even when no price is suggested.
@@ -29,6 +31,7 @@ What a price *leaves* is what its worst order leaves per unit, rounded down.
 - Dips are marked from the lowest permitted price to the ceiling, whatever the target. One that goes on past the ceiling is cut off there.
 - One bad row stops the whole report. A row is bad if it has more or fewer cells than the header, has no name, names a category, program or voucher that the marketplace lacks, or has top commission and shipping rates that add up to 100% or more.
 - An unknown name in the marketplace's file is refused. Extra columns and blank rows in the products' file are ignored, but a header that repeats one of the eight columns is refused.
+- "Columns ignored" has the titles in the header's order, with their capitals, and a repeated one each time. Empty titles are left out, and so is the line if there's no other. A control character in a title or a product's name is shown as U+FFFD.
 - The products' separator is the first of a comma, a semicolon, a bar and a tab that splits the header into its columns. A tab that isn't the separator is a space.
 - Spaces are Unicode's, and also U+200B to U+200D, U+2060 and U+FEFF. They're ignored around a cell, and stay inside its text.
 - Capitals in the header are ignored. An empty shipping or voucher cell always means none, even if the marketplace has an entry named "".

@@ -94,6 +94,10 @@ A fee is charged on what the buyer pays after the voucher. Its `bands` rise by t
 
 **The products** are CSV, with commas or semicolons, as in [the sample](sample/products.csv). The columns are `name`, `target`, `ceiling`, `category`, `shipping` and `voucher`. Cells in the last two may be empty. The columns `min_units` and `max_units` are optional, and each is 1 to 100 in plain digits. A missing or empty minimum is 1, and a missing or empty maximum equals the minimum. The maximum can't be below the minimum, and the ceiling times the maximum can't be above a trillion.
 
+Any other column is ignored. The program can't tell a misspelled optional column from an extra one, so the end of the report gives the title of each column that wasn't read:
+
+    Columns ignored: "SKU", "max units".
+
 ## How sure it is
 The older Python module, [legacy/seller_pricing.py](legacy/seller_pricing.py), still defines a payout and gives the old price. The search works on a copy of its payout arithmetic, in src/fees.stet.
 

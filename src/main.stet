@@ -7,7 +7,7 @@ import ./comparison { Comparison }
 import ./endings { Ending }
 import ./fees { Rupiah, rounding_loss }
 import ./marketplace { Marketplace }
-import ./products { Product }
+import ./products { Catalog, Product }
 import ./report
 
 // Finds the lowest listing price that leaves each product's target, and compares it with the old
@@ -35,7 +35,7 @@ fn read_marketplace(file: cli.File) -> Marketplace {
   marketplace.parse(text) catch e { fail Failure.bad_input("{file}: {e}") }
 }
 
-fn read_products(file: cli.File, market: Marketplace) -> List<Product> {
+fn read_products(file: cli.File, market: Marketplace) -> Catalog {
   text = read_text(file)
   products.parse(text, market) catch e { fail Failure.bad_input("{file}: {e}") }
 }
@@ -73,15 +73,15 @@ fn compare(
 
 fn run(options: Options) {
   // The report says that it leaves out dips of Rp1, or with --all-dips, none.
-  claim before report.write(_, ignored_loss) {
+  claim before report.write(_, ignored_loss, _) {
     ignored_loss == if options.all_dips { 0 } else { 1 }
   }
 
   // It has each product that was read, in order, and leaves out just the dips that it says.
-  claim before report.write(comparisons, ignored_loss) {
+  claim before report.write(comparisons, ignored_loss, _) {
     any read_marketplace(_) returned market {
-      any read_products(_, _) returned products {
-        comparisons.size == products.size and every at, product in products {
+      any read_products(_, _) returned catalog {
+        comparisons.size == catalog.products.size and every at, product in catalog.products {
           is_about(comparisons[at], market, product, ignored_loss, options.ending)
         }
       }
@@ -90,7 +90,7 @@ fn run(options: Options) {
 
   // That report is what's printed, and nothing is if the input is bad or the old routine disagrees.
   claim if succeeds {
-    any report.write(_, _) returned written { io.printed() == written.bytes }
+    any report.write(_, _, _) returned written { io.printed() == written.bytes }
   }
 
   claim before io.with_stdout(_) { report.write returned _ }
@@ -99,15 +99,15 @@ fn run(options: Options) {
   ignored_loss: Rupiah = if options.all_dips { 0 } else { rounding_loss }
   var comparisons = List<Comparison>()
   catalog = read_products(options.products, market)
-  for done, product in catalog {
+  for done, product in catalog.products {
     invariant comparisons.size == done and every at in 0..done {
-      is_about(comparisons[at], market, catalog[at], ignored_loss, options.ending)
+      is_about(comparisons[at], market, catalog.products[at], ignored_loss, options.ending)
     }
 
     comparisons.push(compare(market, product, ignored_loss, options.ending))
   }
 
-  text = report.write(comparisons, ignored_loss)
+  text = report.write(comparisons, ignored_loss, catalog)
   io.with_stdout(add => add(text)) catch e {
     fail Failure.output_lost("the report is incomplete: {e}")
   }

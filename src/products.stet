@@ -7,6 +7,9 @@ import ./orders { Listing, Units }
 
 pub data Product { name: Text, target: Rupiah, ceiling: Rupiah, listing: Listing }
 
+// The products, and what the merchant should check about how they were read.
+pub data Catalog { products: List<Product>, ignored_titles: List<Text> }
+
 pub data BadRow { line: Int, problem: Text }
 
 pub BadRow is Shown {
@@ -14,6 +17,7 @@ pub BadRow is Shown {
 }
 
 const columns: List<Text> = ["name", "target", "ceiling", "category", "shipping", "voucher"]
+const optional_columns: List<Text> = ["min_units", "max_units"]
 
 // The first wins a tie, so the tab is last: it may be only a space around one of the others.
 const separators: List<csv.Separator> = [',', ';', '|', '\t']
@@ -30,7 +34,7 @@ data Row {
   max_units: Str,
 }
 
-// How many cells each row has, and which of them holds each part of a Row.
+// How many cells each row has, which of them holds each part of a Row, and the others' titles.
 data Header {
   width: Int,
   name: Int,
@@ -41,6 +45,7 @@ data Header {
   voucher: Int,
   min_units: Int?,
   max_units: Int?,
+  ignored_titles: List<Text>,
 }
 
 // Zero-width characters count, as they do for `is_blank`. `unicode.trim` would leave them.
@@ -65,6 +70,11 @@ fn find_column(names: [Text], column: Str, line: Int) -> Int {
 
 fn column_name(cell: Str) -> Text { trimmed(cell).lower_ascii() }
 
+fn is_extra_title(cell: Str) -> Bool {
+  name = column_name(cell)
+  not (name.is_empty() or columns.has(name) or optional_columns.has(name))
+}
+
 fn Header.new(cells: [Text], line: Int) -> Header {
   names = cells.map(cell => column_name(cell))
   Header {
@@ -77,6 +87,7 @@ fn Header.new(cells: [Text], line: Int) -> Header {
     voucher: find_column(names, "voucher", line),
     min_units: find_optional_column(names, "min_units", line),
     max_units: find_optional_column(names, "max_units", line),
+    ignored_titles: cells.filter(cell => is_extra_title(cell)).map(cell => copy trimmed(cell)),
   }
 }
 
@@ -185,7 +196,7 @@ fn find_separator(text: Str) -> csv.Separator {
   separators.max_by(separator => columns_found(text, separator)) else panic("there are separators")
 }
 
-pub fn parse(text: Str, market: Marketplace) -> List<Product> {
+pub fn parse(text: Str, market: Marketplace) -> Catalog {
   // `csv.named_reader` would refuse a short blank row, and two extra columns that share a name.
   var reader = csv.reader(text, find_separator(text))
   if not next_filled(edit reader) { fail BadRow { line: 1, problem: "there's no header" } }
@@ -196,5 +207,5 @@ pub fn parse(text: Str, market: Marketplace) -> List<Product> {
     products.push(header.row(reader.row, reader.line).product(market, reader.line))
   }
 
-  products
+  Catalog { products, ignored_titles: header.ignored_titles }
 }

@@ -20,29 +20,32 @@ const kopi = Product { name: "Kopi", target: 85_000, ceiling: 99_000, listing: s
 
 test "a row's names are looked up, and shipping and voucher may be empty" {
   terms = Terms { ..cliff, shipping: free_shipping, voucher: five_off }
-  expect parse("{header}Kopi,85000,99000,food,,\nKopi,85000,99000,food,free,FIVE\n", market)
-    == [kopi, Product { ..kopi, listing: singly(terms) }]
+  expect parse(
+    "{header}Kopi,85000,99000,food,,\nKopi,85000,99000,food,free,FIVE\n",
+    market,
+  ).products == [kopi, Product { ..kopi, listing: singly(terms) }]
 }
 
 test "a spreadsheet's file is read" {
   text = "\u{feff}Name;Ceiling;Target;Category;Shipping;Voucher;SKU\r\n"
     + ";;;;;;\r\nKopi; 99000;85000;food; ;;7\r\n"
-  expect parse(text, market) == [kopi]
+  expect parse(text, market).products == [kopi]
 }
 
 test "a blank row is ignored, wherever it is and however many cells it has" {
   var lines: List<Text> = [header.trim(), "Kopi,85000,99000,food,,", "Kopi,85000,99000,food,,"]
   lines.insert(each(0..=3), each("", "  ", ",,", ",,,,,", " , ,,,,,,"))
-  expect parse(lines.join("\n").replace(",", each(",", ";")), market) == [kopi, kopi]
+  expect parse(lines.join("\n").replace(",", each(",", ";")), market).products == [kopi, kopi]
 }
 
 test "lines of spaces don't hide the semicolons" {
   text = "  \n \n \n{header}  \n \nKopi,85000,99000,food,,\n \n"
-  expect parse(text.replace(",", ";"), market) == [kopi]
+  expect parse(text.replace(",", ";"), market).products == [kopi]
 }
 
 test "extra columns are ignored, even if they share a name" {
-  expect parse("note,{header.trim()},Note,,\na,Kopi,85000,99000,food,,,b,,", market) == [kopi]
+  expect parse("note,{header.trim()},Note,,\na,Kopi,85000,99000,food,,,b,,", market).products
+    == [kopi]
 }
 
 test "commas in a description of several lines don't hide the semicolons" {
@@ -53,7 +56,7 @@ test "commas in a description of several lines don't hide the semicolons" {
     Dikirim Senin, Rabu, Jumat"
     """
 
-  expect parse(text, market) == [kopi]
+  expect parse(text, market).products == [kopi]
 }
 
 test "a missing column is named, whatever the separator" {
@@ -88,7 +91,7 @@ test "an amount that isn't plain whole rupiah is refused" {
 
 test "a cell that looks empty is empty" {
   blank = each(" ", "\u{a0}", "\u{3000}", "\u{200b}")
-  expect parse("{header}Kopi,85000,99000,food,{blank},{blank}", market) == [kopi]
+  expect parse("{header}Kopi,85000,99000,food,{blank},{blank}", market).products == [kopi]
   expect parse("{header}{blank},85000,99000,food,,", market) fails BadRow {
     line: 2,
     problem: "the product has no name",
@@ -98,11 +101,11 @@ test "a cell that looks empty is empty" {
 test "spaces of any kind around a cell are ignored" {
   space = each(" ", "\t", "\u{a0}", "\u{202f}", "\u{3000}")
   text = "{header}Kopi,85000,99000,food,,".replace(",", "{space},{space}")
-  expect parse(text, market) == [kopi]
+  expect parse(text, market).products == [kopi]
 }
 
 test "tabs that line up a header don't hide its bars" {
-  expect parse(header.replace(",", "\t|\t") + "Kopi|85000|99000|food||", market) == [kopi]
+  expect parse(header.replace(",", "\t|\t") + "Kopi|85000|99000|food||", market).products == [kopi]
 }
 
 test "no kind of space around a row's cells is taken for the separator" {
@@ -115,13 +118,13 @@ test "no kind of space around a row's cells is taken for the separator" {
     text.add(line.replace(",", between) + "\n")
   }
 
-  expect parse(text, market) == [kopi]
+  expect parse(text, market).products == [kopi]
 }
 
 test "a space inside a cell's text stays, even one that can't be seen" {
   space = each(spaces)
   name = "Ko{space}pi"
-  expect parse("{header}{name},85000,99000,food,,", market) == [Product { ..kopi, name }]
+  expect parse("{header}{name},85000,99000,food,,", market).products == [Product { ..kopi, name }]
   expect parse("{header}Kopi,85000,99000,fo{space}od,,", market) fails BadRow { line: 2, .. }
 }
 
@@ -139,17 +142,18 @@ test "rates that leave anything at all are accepted" {
   steep = Fee { bands: [Band { percent: 95.99 }] }
   steep_market = Marketplace { ..market, commission: Map.of_pairs([("food", steep)]) }
   listing = singly(Terms { commission: steep, shipping: free_shipping })
-  expect parse("{header}Kopi,85000,99000,food,free,", steep_market) == [Product { ..kopi, listing }]
+  expect parse("{header}Kopi,85000,99000,food,free,", steep_market).products
+    == [Product { ..kopi, listing }]
 }
 
 expect parse("{header},1,2,food,,", market) fails BadRow { line: 2, .. }
 expect parse("", market) fails BadRow { line: 1, .. }
-expect parse(header, market) == []
+expect parse(header, market).products == []
 
 // The smallest and largest order of a product that has these extra columns and cells.
 fn sizes_read(extra_columns: Str, cells: Str, ceiling: Int = 99_000) -> (Int, Int) {
   text = "{header.trim()},{extra_columns}\nKopi,85000,{ceiling},food,,,{cells}"
-  listing = parse(text, market)[0].listing
+  listing = parse(text, market).products[0].listing
   (listing.min_units, listing.max_units)
 }
 
@@ -224,6 +228,6 @@ test "a sheet gives its products, whatever is in their names and in extra column
     var text = ""
     for _ in 0..blank_rows { csv.add_exact_row(edit text, ["", ""], separator) }
     for row in rows { csv.add_exact_row(edit text, row, separator) }
-    expect parse(text, market) == names.map(name => Product { ..kopi, name: name.text() })
+    expect parse(text, market).products == names.map(name => Product { ..kopi, name: name.text() })
   }
 }

@@ -5,6 +5,7 @@ import ./comparison { Comparison }
 import ./dips { Dip }
 import ./fees { Rupiah, Terms }
 import ./orders { Listing, Order }
+import ./products { Catalog }
 
 // Indonesia marks thousands with a point, as in Rp1.250.
 fn grouped(number: Int) -> Text { number.with_commas().replace(",", ".") }
@@ -145,9 +146,16 @@ fn summary(comparisons: [Comparison], ignored_loss: Int) -> Text {
   text
 }
 
-pub fn write(comparisons: [Comparison], ignored_loss: Int) -> Text {
+fn ignored_columns_line(titles: [Text]) -> Text {
+  if titles.is_empty() { return "" }
+  quoted = titles.map(title => "\"{printf.replace_control_chars(title)}\"")
+  "Columns ignored: {quoted.join(", ")}.\n"
+}
+
+pub fn write(comparisons: [Comparison], ignored_loss: Int, catalog: Catalog) -> Text {
   sections = comparisons.map(compared => section(compared))
   (sections + [summary(comparisons, ignored_loss)]).join("\n")
+    + ignored_columns_line(catalog.ignored_titles)
 }
 
 expect rupiah(0) == "Rp0" and rupiah(1_234_567) == "Rp1.234.567" and rupiah(-1_250) == "-Rp1.250"
