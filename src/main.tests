@@ -601,3 +601,28 @@ test "the report names just the columns that have a title and weren't read" (
   plain = report_on(written(full_sheet, ","))
   expect report_on(written(rows, ",", paddings)) == plain + last_line
 }
+
+test "ditto marks that swallow a product are warned of" {
+  sheet = """
+    name,target,ceiling,category,shipping,voucher,notes
+    Keripik tempe,8000,15000,food,,,new recipe
+    Keripik pisang,9000,15000,food,,,"
+    Keripik singkong,7000,15000,food,,,"
+    """
+
+  expect report_on(sheet) == """
+    Keripik tempe: target Rp8.000, ceiling Rp15.000
+      Old price  Rp9.200  leaves  Rp7.559  Rp441 short
+      New price  Rp9.700  leaves  Rp8.038  Rp38 over; charge Rp500 more
+
+    Keripik pisang: target Rp9.000, ceiling Rp15.000
+      Old price  Rp10.400  leaves  Rp8.708  Rp292 short
+      New price  Rp10.800  leaves  Rp9.091  Rp91 over; charge Rp400 more
+
+    Products priced: 2 of 2. Old prices that fall short: 2.
+    Dips of only Rp1 are left out. --all-dips lists them.
+    Columns ignored: "notes".
+    Rows that run over several lines: 1. The first starts on line 3, so check its quotes.
+
+    """
+}
