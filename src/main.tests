@@ -626,3 +626,44 @@ test "ditto marks that swallow a product are warned of" {
 
     """
 }
+
+// Rows for a sheet that has one extra column. Each is read as one product or is blank.
+table TypedRow   | text: Str                      | is_counted: Bool {
+  plain          | "Teh,8000,15000,food,,,baru"   | false
+  quoted         | "\"Teh, manis\",8000,15000,food,,,\"\"\"\"" | false
+  empty_line     | ""                             | false
+  tall_blank     | ",,,,,,\"\n\""                 | false
+  dittos         | "Teh,8000,15000,food,,,\"\nEs,7000,15000,food,,,\"" | true
+  two_tall_cells | "\"Teh\nmanis\",8000,15000,food,,,\"a\n\nb\"" | true
+  break_at_edge  | "Teh,\"8000\n\",15000,food,,," | true
+  break_alone    | "Teh,8000,15000,food,\"\n\",," | true
+}
+
+test "the last line counts the header and the products that run over several lines" (
+  rows: List<TypedRow>,
+  has_tall_header: Bool,
+  has_crlf: Bool,
+) {
+  title = if has_tall_header { "\"my\nnotes\"" } else { "notes" }
+  var sheet = "\nname,target,ceiling,category,shipping,voucher,{title}\n"
+  var starts: List<Int> = if has_tall_header { [2] } else { [] }
+  for row in rows {
+    if row.is_counted { starts.push(sheet.count("\n") + 1) }
+    sheet.add("{row.text}\n")
+  }
+
+  last_line = if starts.is_empty() {
+    "Columns ignored: \"notes\"."
+  } else {
+    "Rows that run over several lines: {starts.size}. "
+      + "The first starts on line {starts[0]}, so check its quotes."
+  }
+
+  if has_crlf { sheet = sheet.replace("\n", "\r\n") }
+  expect report_on(sheet).ends_with("\n{last_line}\n")
+}
+
+test "the count of rows of several lines has thousands marks, and the line's number has none" {
+  expect keeps(sample_market, "\n".repeat(1_000) + "\"Es\nteh\",1,1,food,,\n".repeat(1_000)) == 0
+  expect Stdout.out.ends_with(": 1.000. The first starts on line 1002, so check its quotes.\n")
+}
