@@ -32,6 +32,7 @@ What a price *leaves* is what its worst order leaves per unit, rounded down.
 - One bad row stops the whole report. A row is bad if it has more or fewer cells than the header, has no name, names a category, program or voucher that the marketplace lacks, or has top commission and shipping rates that add up to 100% or more.
 - An unknown name in the marketplace's file is refused. Extra columns and blank rows in the products' file are ignored, but a header that repeats one of the eight columns is refused.
 - "Columns ignored" has the titles in the header's order, with their capitals, and a repeated one each time. Empty titles are left out, and so is the line if there's no other. A control character in a title or a product's name is shown as U+FFFD.
+- A row that runs over several lines is counted once, even if its line break is at a cell's edge or in an ignored column. A blank row isn't counted. Lines end in LF or CR LF, as in error messages, so a lone CR inside quotes isn't a line break.
 - The products' separator is the first of a comma, a semicolon, a bar and a tab that splits the header into its columns. A tab that isn't the separator is a space.
 - Spaces are Unicode's, and also U+200B to U+200D, U+2060 and U+FEFF. They're ignored around a cell, and stay inside its text.
 - Capitals in the header are ignored. An empty shipping or voucher cell always means none, even if the marketplace has an entry named "".

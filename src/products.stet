@@ -8,7 +8,11 @@ import ./orders { Listing, Units }
 pub data Product { name: Text, target: Rupiah, ceiling: Rupiah, listing: Listing }
 
 // The products, and what the merchant should check about how they were read.
-pub data Catalog { products: List<Product>, ignored_titles: List<Text> }
+pub data Catalog {
+  products: List<Product>,
+  ignored_titles: List<Text>,
+  multiline_starts: List<Int>,  // the first line of each row that runs over several
+}
 
 pub data BadRow { line: Int, problem: Text }
 
@@ -196,16 +200,21 @@ fn find_separator(text: Str) -> csv.Separator {
   separators.max_by(separator => columns_found(text, separator)) else panic("there are separators")
 }
 
+// Two ditto marks are read as one such cell, which swallows the rows between them.
+fn is_multiline(cells: [Text]) -> Bool { cells.any(cell => cell.has('\n')) }
+
 pub fn parse(text: Str, market: Marketplace) -> Catalog {
   // `csv.named_reader` would refuse a short blank row, and two extra columns that share a name.
   var reader = csv.reader(text, find_separator(text))
   if not next_filled(edit reader) { fail BadRow { line: 1, problem: "there's no header" } }
   header = Header(reader.row, reader.line)
 
-  var products = List<Product>()
+  var products = List<Product>(), multiline_starts = List<Int>()
+  if is_multiline(reader.row) { multiline_starts.push(reader.line) }
   while next_filled(edit reader) {
     products.push(header.row(reader.row, reader.line).product(market, reader.line))
+    if is_multiline(reader.row) { multiline_starts.push(reader.line) }
   }
 
-  Catalog { products, ignored_titles: header.ignored_titles }
+  Catalog { products, ignored_titles: header.ignored_titles, multiline_starts }
 }

@@ -152,10 +152,17 @@ fn ignored_columns_line(titles: [Text]) -> Text {
   "Columns ignored: {quoted.join(", ")}.\n"
 }
 
+fn multiline_rows_line(starts: [Int]) -> Text {
+  first = starts.first() else return ""
+  "Rows that run over several lines: {grouped(starts.size)}. "
+    + "The first starts on line {first}, so check its quotes.\n"
+}
+
 pub fn write(comparisons: [Comparison], ignored_loss: Int, catalog: Catalog) -> Text {
   sections = comparisons.map(compared => section(compared))
   (sections + [summary(comparisons, ignored_loss)]).join("\n")
     + ignored_columns_line(catalog.ignored_titles)
+    + multiline_rows_line(catalog.multiline_starts)
 }
 
 expect rupiah(0) == "Rp0" and rupiah(1_234_567) == "Rp1.234.567" and rupiah(-1_250) == "-Rp1.250"
