@@ -667,3 +667,41 @@ test "the count of rows of several lines has thousands marks, and the line's num
   expect keeps(sample_market, "\n".repeat(1_000) + "\"Es\nteh\",1,1,food,,\n".repeat(1_000)) == 0
   expect Stdout.out.ends_with(": 1.000. The first starts on line 1002, so check its quotes.\n")
 }
+
+test "spaces beside a quoted cell are ignored" {
+  rows = "\"Kopi, Gayo\" ,8000,15000,food,,\n"
+    + "A, \"8000\", 15000,food,,\n"
+    + "\u{200b}\"Teh, \"\"melati\"\" , wangi\"\u{a0},9000,15000,food,, \"\" \n"
+  expect keeps(sample_market, rows) == 0
+  expect Stdout.out == """
+    Kopi, Gayo: target Rp8.000, ceiling Rp15.000
+      Old price  Rp9.200  leaves  Rp7.559  Rp441 short
+      New price  Rp9.700  leaves  Rp8.038  Rp38 over; charge Rp500 more
+
+    A: target Rp8.000, ceiling Rp15.000
+      Old price  Rp9.200  leaves  Rp7.559  Rp441 short
+      New price  Rp9.700  leaves  Rp8.038  Rp38 over; charge Rp500 more
+
+    Teh, "melati" , wangi: target Rp9.000, ceiling Rp15.000
+      Old price  Rp10.400  leaves  Rp8.708  Rp292 short
+      New price  Rp10.800  leaves  Rp9.091  Rp91 over; charge Rp400 more
+
+    Products priced: 3 of 3. Old prices that fall short: 3.
+    Dips of only Rp1 are left out. --all-dips lists them.
+
+    """
+}
+
+test "a tab that's the separator still separates quoted cells" {
+  sheet = " \"name\" \ttarget\tceiling\tcategory\tshipping\t \"voucher\" \r\n"
+    + "\"Kopi, Gayo\" \t \"8000\"\t15000\t\"food\"\t\t \"HEMAT10\" \r\n"
+  expect report_on(sheet) == """
+    Kopi, Gayo: target Rp8.000, ceiling Rp15.000
+      Old price  Rp9.200  leaves  Rp7.559  Rp441 short
+      New price  Rp9.700  leaves  Rp8.038  Rp38 over; charge Rp500 more
+
+    Products priced: 1 of 1. Old prices that fall short: 1.
+    Dips of only Rp1 are left out. --all-dips lists them.
+
+    """
+}
