@@ -705,3 +705,8 @@ test "a tab that's the separator still separates quoted cells" {
 
     """
 }
+
+test "a word beside a quoted cell stops the report, with its line" {
+  expect keeps(sample_market, `"Kopi" Gayo,8000,15000,food,,`) == 2
+  expect Stdout.out == "" and Log.lines[0].contains("line 2")
+}

@@ -121,6 +121,18 @@ test "no kind of space around a row's cells is taken for the separator" {
   expect parse(text, market).products == [kopi]
 }
 
+test "any other text beside a quoted cell is refused" (gap: sheets.Gap) {
+  cell =
+    each(`"Kopi"_Gayo`, `Kopi_"Gayo"`, `_"Kopi"_ "Gayo"_`, `""_ ""`, "\"Kopi\"_\r", "\r_\"Kopi\"")
+  for separator in sheets.separators {
+    text = "{header}{cell},85000,99000,food,,".replace(",", separator)
+    expect parse(text.replace("_", gap.text(separator)), market) fails csv.ParseError {
+      line: 2,
+      ..,
+    }
+  }
+}
+
 test "a space inside a cell's text stays, even one that can't be seen" {
   space = each(spaces)
   name = "Ko{space}pi"

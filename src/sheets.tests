@@ -13,6 +13,7 @@ pub const full_sheet: List<List<Text>> = [
   ["name", "target", "ceiling", "category", "shipping", "voucher", "min_units", "max_units"],
   ["Kopi Toraja", "70000", "100000", "food", "gratis-ongkir", "HEMAT10", "2", "3"],
   ["Keripik tempe", "8000", "15000", "food", "", "", "", ""],
+  [`Teh "melati" , "wangi" ; " " | manis`, "9000", "15000", "food", "", "", "", ""],
 ]
 
 // Any mix of spaces.
@@ -22,10 +23,14 @@ pub fn Gap.text(self, separator: Str) -> Text {
   @picks.map(pick => "{spaces[Int(pick) % spaces.size]}").join("").replace(separator, "")
 }
 
-pub data Padding { before: Gap = Gap {}, after: Gap = Gap {} }
+// With `in_quotes`, the cell is quoted even if it needn't be, and has those spaces inside too.
+pub data Padding { before: Gap = Gap {}, after: Gap = Gap {}, in_quotes: Gap? = none }
 
 fn Padding.around(self, cell: Str, separator: Str) -> Text {
-  @before.text(separator) + cell + @after.text(separator)
+  is_quoted = @in_quotes is not none or cell.contains(separator) or cell.has('"')
+  inside = @in_quotes.map(gap => gap.text(separator)) else ""
+  typed = if is_quoted { "\"{inside}{cell.replace(`"`, `""`)}{inside}\"" } else { copy cell }
+  @before.text(separator) + typed + @after.text(separator)
 }
 
 // The cells take the paddings in turn.
