@@ -92,7 +92,7 @@ Both have to be UTF-8, so in Excel, save as "CSV UTF-8". Amounts are whole rupia
 
 A fee is charged on what the buyer pays after the voucher. Its `bands` rise by their `start`, from 0. The band that the amount falls in takes `percent` of all of it, limited to `cap`, plus `flat`. The fee's `rounding` is `down`, `up` or the default, `nearest`, where a half goes up. In a band or a voucher, a missing `cap` means no cap, and any other missing number is 0.
 
-**The products** are CSV, with commas or semicolons, as in [the sample](sample/products.csv). The columns are `name`, `target`, `ceiling`, `category`, `shipping` and `voucher`. Cells in the last two may be empty. The columns `min_units` and `max_units` are optional, and each is 1 to 100 in plain digits. A missing or empty minimum is 1, and a missing or empty maximum equals the minimum. The maximum can't be below the minimum, and the ceiling times the maximum can't be above a trillion.
+**The products** are CSV, with commas or semicolons, as in [the sample](sample/products.csv). The columns are `name`, `target`, `ceiling`, `category`, `shipping` and `voucher`. Cells in the last two may be empty. Spaces around a cell are ignored, even zero-width ones, whether or not it's quoted. The columns `min_units` and `max_units` are optional, and each is 1 to 100 in plain digits. A missing or empty minimum is 1, and a missing or empty maximum equals the minimum. The maximum can't be below the minimum, and the ceiling times the maximum can't be above a trillion.
 
 Any other column is ignored. The program can't tell a misspelled optional column from an extra one, so the end of the report gives the title of each column that wasn't read:
 

@@ -177,6 +177,24 @@ fn Row.product(self, market: Marketplace, line: Int) -> Product {
   Product { name: @name, target, ceiling, listing }
 }
 
+fn ends_cell(c: Char, separator: csv.Separator) -> Bool { c == Char(separator) or c is '\r' | '\n' }
+
+// `csv.repair` does this only for plain spaces and tabs. Line numbers stay the same.
+fn trim_around_quotes(text: Str, separator: csv.Separator) -> Text {
+  var parts = text.split('"').list()
+
+  // Every other part is outside quotes.
+  for at in 0..parts.size by 2 {
+    rest = unicode.trim_where(parts[at], c => is_space(c) and not ends_cell(c, separator))
+
+    // `"a" "b"` has to be refused, so it mustn't become the one cell `"a""b"`.
+    would_join_quotes = rest.is_empty() and 0 < at < parts.size - 1
+    if not would_join_quotes { parts[at] = rest }
+  }
+
+  parts.join("\"")
+}
+
 // Moves to the next row that isn't blank, if there is one.
 fn next_filled(edit reader: csv.Reader) -> Bool {
   while reader.next() {
@@ -188,7 +206,8 @@ fn next_filled(edit reader: csv.Reader) -> Bool {
 
 // How many of the needed columns the header has, if it's split at this separator.
 fn columns_found(text: Str, separator: csv.Separator) -> Int {
-  var reader = csv.reader(text, separator)
+  strict_text = trim_around_quotes(text, separator)
+  var reader = csv.reader(strict_text, separator)
   has_header = next_filled(edit reader) catch csv.ParseError(_) { false }
   if not has_header { return 0 }
   columns.count(column => reader.row.any(cell => column_name(cell) == column))
@@ -204,8 +223,11 @@ fn find_separator(text: Str) -> csv.Separator {
 fn is_multiline(cells: [Text]) -> Bool { cells.any(cell => cell.has('\n')) }
 
 pub fn parse(text: Str, market: Marketplace) -> Catalog {
+  separator = find_separator(text)
+  strict_text = trim_around_quotes(text, separator)
+
   // `csv.named_reader` would refuse a short blank row, and two extra columns that share a name.
-  var reader = csv.reader(text, find_separator(text))
+  var reader = csv.reader(strict_text, separator)
   if not next_filled(edit reader) { fail BadRow { line: 1, problem: "there's no header" } }
   header = Header(reader.row, reader.line)
 
