@@ -710,3 +710,45 @@ test "a word beside a quoted cell stops the report, with its line" {
   expect keeps(sample_market, `"Kopi" Gayo,8000,15000,food,,`) == 2
   expect Stdout.out == "" and Log.lines[0].contains("line 2")
 }
+
+test "an empty row of commas doesn't hide a header with semicolons" {
+  sheet = ",,,,,\nname;target;ceiling;category;shipping;voucher\nKeripik tempe;8000;15000;food;;\n"
+  expect report_on(sheet) == """
+    Keripik tempe: target Rp8.000, ceiling Rp15.000
+      Old price  Rp9.200  leaves  Rp7.559  Rp441 short
+      New price  Rp9.700  leaves  Rp8.038  Rp38 over; charge Rp500 more
+
+    Products priced: 1 of 1. Old prices that fall short: 1.
+    Dips of only Rp1 are left out. --all-dips lists them.
+
+    """
+}
+
+test "a blank line above the header is numbered, and both warnings follow the options' report" {
+  sheet = """
+     |,;
+    name;target;ceiling;category;shipping;voucher;Deskripsi
+    Keripik tempe;8000;15000;food;;;"Renyah, gurih
+    Tanpa pengawet
+    Dikirim Senin"
+    Keripik pisang;9000;15000;food;;; "Manis
+    Renyah"\u{20}
+    """
+
+  expect report_on(sheet, ["--all-dips", "--ending", "900"]) == """
+    Keripik tempe: target Rp8.000, ceiling Rp15.000
+      Old price  Rp9.200  leaves  Rp7.559  Rp441 short
+      New price  Rp9.700  leaves  Rp8.038  Rp38 over; charge Rp500 more
+      Tag price  Rp9.900  leaves  Rp8.229  Rp229 over; charge Rp700 more
+
+    Keripik pisang: target Rp9.000, ceiling Rp15.000
+      Old price  Rp10.400  leaves  Rp8.708  Rp292 short
+      New price  Rp10.800  leaves  Rp9.091  Rp91 over; charge Rp400 more
+      Tag price  Rp10.900  leaves  Rp9.187  Rp187 over; charge Rp500 more
+
+    Products priced: 2 of 2. Old prices that fall short: 2.
+    Columns ignored: "Deskripsi".
+    Rows that run over several lines: 2. The first starts on line 3, so check its quotes.
+
+    """
+}
