@@ -43,6 +43,35 @@ test "lines of spaces don't hide the semicolons" {
   expect parse(text.replace(",", ";"), market).products == [kopi]
 }
 
+data BlankLine { marks: List<(sheets.Gap, u8)>, end: sheets.Gap, has_cr: Bool }
+
+fn BlankLine.text(self) -> Text {
+  marks = @marks.map(((gap, pick)) => gap.text(",") + sheets.separators[pick % 4])
+  marks.join("") + @end.text(",") + if @has_cr { "\r\n" } else { "\n" }
+}
+
+test "any lines of spaces and separators above the header are ignored, but numbered" (
+  lines: List<BlankLine>,
+) {
+  blank = lines.map(line => line.text()).join("")
+  for separator in sheets.separators {
+    // A row of quoted empty cells is blank too, so the lines after it are still above the header.
+    for above in [blank, "{blank}\"\"{separator}\"\"\n{blank}"] {
+      text = above + "{header}Kopi,85000,99000,food,,".replace(",", separator)
+      expect parse(text, market).products == [kopi]
+
+      line = above.count("\n") + 2
+      problem = "the product has no name"
+      expect parse(text.replace("Kopi", ""), market) fails BadRow { line, problem }
+    }
+  }
+}
+
+test "another separator is text if it's quoted, or below the header" {
+  expect parse("\";\"\n{header}", market) fails BadRow { line: 1, .. }
+  expect parse("{header};;;;;", market) fails BadRow { line: 2, .. }
+}
+
 test "extra columns are ignored, even if they share a name" {
   expect parse("note,{header.trim()},Note,,\na,Kopi,85000,99000,food,,,b,,", market).products
     == [kopi]
