@@ -204,11 +204,26 @@ fn next_filled(edit reader: csv.Reader) -> Bool {
   false
 }
 
+fn is_space_or_separator(c: Char) -> Bool {
+  is_space(c) or separators.any(separator => c == Char(separator))
+}
+
+// Moves a new reader of `text` to the header, if there is one. A blank line above the header may
+// have any of the separators.
+fn move_to_header(edit reader: csv.Reader, text: Str) -> Bool {
+  lines = text.lines()
+  while next_filled(edit reader) {
+    if not lines[reader.line - 1].chars.all(is_space_or_separator) { return true }
+  }
+
+  false
+}
+
 // How many of the needed columns the header has, if it's split at this separator.
 fn columns_found(text: Str, separator: csv.Separator) -> Int {
   strict_text = trim_around_quotes(text, separator)
   var reader = csv.reader(strict_text, separator)
-  has_header = next_filled(edit reader) catch csv.ParseError(_) { false }
+  has_header = move_to_header(edit reader, strict_text) catch csv.ParseError(_) { false }
   if not has_header { return 0 }
   columns.count(column => reader.row.any(cell => column_name(cell) == column))
 }
@@ -228,7 +243,10 @@ pub fn parse(text: Str, market: Marketplace) -> Catalog {
 
   // `csv.named_reader` would refuse a short blank row, and two extra columns that share a name.
   var reader = csv.reader(strict_text, separator)
-  if not next_filled(edit reader) { fail BadRow { line: 1, problem: "there's no header" } }
+  if not move_to_header(edit reader, strict_text) {
+    fail BadRow { line: 1, problem: "there's no header" }
+  }
+
   header = Header(reader.row, reader.line)
 
   var products = List<Product>(), multiline_starts = List<Int>()
