@@ -118,6 +118,8 @@ The older Python module, [legacy/seller_pricing.py](legacy/seller_pricing.py), s
 
 These proofs begin once the files and the options are read, and stop where the figures are put into words. They don't say that a run ends with a report.
 
+One rule of reading is proved too. Once the header is split into cells, every column with a title is either taken as one of the eight or listed as ignored (src/products.stet), and the report is handed the warnings just as reading returned them (src/main.stet). Splitting and trimming the cells, returning that list with the products, and printing it are only tested.
+
 **Checked on every run:** the Python works out every allowed order at the prices below. If it differs from the copy by a rupiah, there's no report. It's proved that none of these checks is skipped (src/comparison.stet).
 - The new price, the permitted price just under it, and the tag price.
 - Where the target is out of reach, the price that leaves most, and a price that meets the target under the limit that's named.
@@ -128,4 +130,5 @@ The old price and its payouts come from the Python alone, and aren't compared wi
 **Only tested:**
 - That the Python agrees with the copy at all other prices. That's needed for the new price and the tag price to be the lowest, for the limit to be the highest, and for the shortfall and the dips, including where each begins and ends. The tests compare them at every price under Rp700, at prices 0.1% apart up to a trillion, and on both sides of where generated bands and vouchers start. A special case in the Python for a narrower range of prices, or for particular rates, could still be missed, so make any change to its arithmetic in src/fees.stet and src/fee_rules.stet too.
 - Reading the files and the ending's digits, and wording the report, which includes showing each figure in its place. test/every_price.py puts every allowed order at every permitted price through the Python, and compares the built program's whole report, with and without `--all-dips` and `--ending`. It does so for the sample, and for generated marketplaces with prices of up to a trillion.
+- That spaces around a cell never change the report, that blank lines above the header are ignored, and that the warnings name just the ignored columns and count just the rows of several lines. The tests generate such files.
 - The Python module itself, against figures that were worked out by hand.

@@ -88,6 +88,11 @@ fn run(options: Options) {
     }
   }
 
+  // Its warnings are those from reading the products.
+  claim before report.write(_, _, warned_of) {
+    any read_products(_, _) returned catalog { warned_of == catalog }
+  }
+
   // That report is what's printed, and nothing is if the input is bad or the old routine disagrees.
   claim if succeeds {
     any report.write(_, _, _) returned written { io.printed() == written.bytes }

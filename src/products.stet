@@ -60,6 +60,10 @@ fn is_space(c: Char) -> Bool {
 fn trimmed(cell: Str) -> Str { unicode.trim_where(cell, is_space) }
 
 fn find_optional_column(names: [Text], column: Str, line: Int) -> Int? {
+  claim if succeeds {
+    every at, name in names { (name == column) == (result == at) }
+  }
+
   if names.count(name => name == column) > 1 {
     fail BadRow { line, problem: "the header has more than one column \"{column}\"" }
   }
@@ -68,6 +72,10 @@ fn find_optional_column(names: [Text], column: Str, line: Int) -> Int? {
 }
 
 fn find_column(names: [Text], column: Str, line: Int) -> Int {
+  claim if succeeds {
+    every at, name in names { (name == column) == (result == at) }
+  }
+
   find_optional_column(names, column, line)
     else fail BadRow { line, problem: "the header has no column \"{column}\"" }
 }
@@ -76,10 +84,31 @@ fn column_name(cell: Str) -> Text { trimmed(cell).lower_ascii() }
 
 fn is_extra_title(cell: Str) -> Bool {
   name = column_name(cell)
-  not (name.is_empty() or columns.has(name) or optional_columns.has(name))
+  not (trimmed(cell).is_empty() or columns.has(name) or optional_columns.has(name))
+}
+
+fn extra_titles(cells: [Text]) -> List<Text> {
+  claim every cell in cells {
+    if is_extra_title(cell) { result.has(trimmed(cell)) }
+  }
+
+  cells.filter(cell => is_extra_title(cell)).map(cell => copy trimmed(cell))
+}
+
+spec fn Header.reads(self, at: Int) -> Bool {
+  [@name, @target, @ceiling, @category, @shipping, @voucher].has(at)
+    or @min_units == at
+    or @max_units == at
 }
 
 fn Header.new(cells: [Text], line: Int) -> Header {
+  // Every column with a title is either read or listed as ignored.
+  claim if succeeds {
+    every at, cell in cells {
+      trimmed(cell).is_empty() or result.reads(at) or result.ignored_titles.has(trimmed(cell))
+    }
+  }
+
   names = cells.map(cell => column_name(cell))
   Header {
     width: names.size,
@@ -91,7 +120,7 @@ fn Header.new(cells: [Text], line: Int) -> Header {
     voucher: find_column(names, "voucher", line),
     min_units: find_optional_column(names, "min_units", line),
     max_units: find_optional_column(names, "max_units", line),
-    ignored_titles: cells.filter(cell => is_extra_title(cell)).map(cell => copy trimmed(cell)),
+    ignored_titles: extra_titles(cells),
   }
 }
 
