@@ -1,10 +1,7 @@
 # Notes
 
 ## Open questions about the spec
-1. What should the tag price be when the next price with the ending falls short of the target, or can't be listed? Rules 1 and 3 forbid suggesting it. For now the tag price goes on to the first one that will do, however far that is, and the other choice is to show none. On the sample's fees, a shirt with a target of Rp89.000 has a new price of Rp99.200. With `--ending 000`, Rp100.000 is in a dip and leaves Rp2.250 too little, so its tag price is Rp103.000.
-2. Should the report say why a product with a new price has no tag price? The ticket says to leave the row out, so it says nothing, even when the price step rules the ending out for every product, as a step of Rp100 does for `--ending 99`.
-
-The owner's answers to the earlier seven are under "Decided by the owner".
+None. The owner's answers are under "Decided by the owner".
 
 ## Rules that must always hold
 What a price *leaves* is what its worst order leaves per unit, rounded down.
@@ -23,11 +20,9 @@ What a price *leaves* is what its worst order leaves per unit, rounded down.
 
 ## Other rules
 - The old price is the target plus the markup, raised to the next price that the marketplace can list. It ignores the ceiling, and is shown for comparison even when no price is suggested.
-- A tag price that meets the target is suggested even if it's in a dip, and its row has no warning of that.
-- If `--ending` is given more than once, only the last is read.
 - The old price's worst order is shown even if that order comes to more than a trillion.
 - Orders tie for worst when they leave the same per unit after rounding down. A dip's loss is per unit too, so a dip of Rp1 can cost an order more than Rp1.
-- A voucher is taken to be used whenever the order's total qualifies, and is never worth more than that total. Flat fees are still charged, so a payout can be negative.
+- A voucher is never worth more than the order's total. Flat fees are still charged, so a payout can be negative.
 - Dips are marked from the lowest permitted price to the ceiling, whatever the target. One that goes on past the ceiling is cut off there.
 - One bad row stops the whole report. A row is bad if it has more or fewer cells than the header, has no name, names a category, program or voucher that the marketplace lacks, or has top commission and shipping rates that add up to 100% or more.
 - An unknown name in the marketplace's file is refused. Extra columns and blank rows in the products' file are ignored, but a header that repeats one of the eight columns is refused.
@@ -46,3 +41,7 @@ What a price *leaves* is what its worst order leaves per unit, rounded down.
 - `--all-dips` has no limit, however long it takes.
 - Files have to be UTF-8. Any other is refused, and its encoding isn't guessed.
 - When no price is permitted, the shortfall is the whole target, even if that's Rp0.
+- A voucher is taken to be used whenever the order's total qualifies.
+- The tag price goes on to the first one that will do, however far that is. The report doesn't say why one is missing.
+- A tag price that meets the target is suggested even if it's in a dip, and its row has no warning of that.
+- If `--ending` is given more than once, only the last is read.
