@@ -67,6 +67,19 @@ grep -qF 'Products priced: 2 of 3.' out
 (ulimit -t 30; expect_exit 0 --ending 900 market.json hundreds.csv > out)
 [ "$(grep -c '^  Worst order at the tag price' out)" = 2 ]
 
+# Reading has to stay quick with very many blank lines, columns and quotes.
+{
+  seq 100000 | sed 's/.*/, |/'
+  printf 'name;target;ceiling;category;shipping;voucher'
+  seq 100000 | sed 's/.*/; "Note &" /' | tr -d '\n'
+  printf '\n"Kopi\nGayo";8000;15000;usual;;'
+  seq 100000 | sed 's/.*/; "" /' | tr -d '\n'
+} > wide.csv
+
+(ulimit -t 10; expect_exit 0 market.json wide.csv > out)
+grep -q '^Columns ignored: "Note 1", .*, "Note 100000"\.$' out
+grep -qF 'several lines: 1. The first starts on line 100002,' out
+
 expect_exit 2 market.json missing.csv
 grep -qF 'missing.csv: no such file' err
 
