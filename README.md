@@ -98,7 +98,7 @@ Any other column is ignored. The program can't tell a misspelled optional column
 
     Columns ignored: "SKU", "max units".
 
-A cell in quotes can have several lines. The program can't tell ditto marks (`"`) from such a cell, so two of them swallow any products between them. If the header or any product has a line break inside quotes, the report's last line says so, and the exit code is still 0:
+A cell in quotes can have several lines. The program can't tell ditto marks (`"`) from such a cell, so two of them swallow the products after the first mark, up to and including the one with the second. If the header or any product has a line break inside quotes, the report's last line says so, and the exit code is still 0:
 
     Rows that run over several lines: 1. The first starts on line 3, so check its quotes.
 
