@@ -169,6 +169,33 @@ test "a space inside a cell's text stays, even one that can't be seen" {
   expect parse("{header}Kopi,85000,99000,fo{space}od,,", market) fails BadRow { line: 2, .. }
 }
 
+test "a name that was pasted into both files with a zero-width character still matches" {
+  pasted = each("_\u{200b}", "\u{feff} _\u{2060}")
+  pasted_market = Marketplace {
+    ..market,
+    commission: Map.of_pairs([(pasted.replace("_", "food"), cliff.commission)]),
+    shipping: Map.of_pairs([(pasted.replace("_", "free"), free_shipping)]),
+    vouchers: Map.of_pairs([(pasted.replace("_", "FIVE"), five_off)]),
+  }
+
+  names = ["food", "free", "FIVE"].map(name => pasted.replace("_", name)).join(",")
+  expect parse("{header}Kopi,1,2,{names}", pasted_market)
+    == parse("{header}Kopi,1,2,food,free,FIVE", market)
+}
+
+test "of names that look the same, the exact one is taken, and no other is guessed" {
+  entries: Map<Text, Int> = Map.of_pairs([
+    ("a\u{200b}", 1),
+    ("a", 2),
+    ("b\u{200b}", 3),
+    ("\u{200b}b", 4),
+    ("c ", 5),
+    ("\u{200b}", 6),
+  ])
+  expect look_up(entries, "a", "category", 2) == 2
+  expect look_up(entries, each("b", "c", ""), "category", 2) fails BadRow { line: 2, .. }
+}
+
 test "a misspelled name never means that there's no fee" {
   names = each("fod,,", ",,", "food,fre,", "food,,five")
   expect parse("{header}Kopi,1,2,{names}", market) fails BadRow { line: 2, .. }
