@@ -31,6 +31,7 @@ What a price *leaves* is what its worst order leaves per unit, rounded down.
 - Above the header, a line of only spaces and any of the four separators is blank. Below it, a blank row has to use the header's separator.
 - The products' separator is the first of a comma, a semicolon, a bar and a tab that splits the header into its columns. A tab that isn't the separator is a space.
 - Spaces are Unicode's, and also U+200B to U+200D, U+2060 and U+FEFF. They're ignored around a cell, and stay inside its text. Any other text beside a quoted cell is refused, and so is a lone CR outside quotes.
+- If the marketplace lacks a cell's exact name, but has just one that differs by zero-width characters at its ends, that one is used.
 - Capitals in the header are ignored. An empty shipping or voucher cell always means none, even if the marketplace has an entry named "".
 
 ### Decided by the owner

@@ -178,8 +178,16 @@ fn Row.order_sizes(self, ceiling: Rupiah, line: Int) -> (Units, Units) {
   (min_units, max_units)
 }
 
+// A name that's pasted into both files brings its zero-width characters to the marketplace too.
+fn is_pasted_as(name: Str, key: Str) -> Bool {
+  not name.is_empty() and trimmed(key) == name and unicode.trim(key) == key
+}
+
 fn look_up<T: Copy>(entries: Map<Text, T>, name: Str, kind: Str, line: Int) -> T {
-  entries.get(name) else fail BadRow { line, problem: "the marketplace has no {kind} \"{name}\"" }
+  if entries.get(name) is some(entry) { return entry }
+  [pasted] = entries.keys().filter(key => is_pasted_as(name, key))
+    else fail BadRow { line, problem: "the marketplace has no {kind} \"{name}\"" }
+  entries[pasted]
 }
 
 fn Row.product(self, market: Marketplace, line: Int) -> Product {
@@ -263,7 +271,7 @@ fn find_separator(text: Str) -> csv.Separator {
   separators.max_by(separator => columns_found(text, separator)) else panic("there are separators")
 }
 
-// Two ditto marks are read as one such cell, which swallows the rows between them.
+// Two ditto marks are read as one cell of several lines, which swallows the rows between them.
 fn is_multiline(cells: [Text]) -> Bool { cells.any(cell => cell.has('\n')) }
 
 pub fn parse(text: Str, market: Marketplace) -> Catalog {
