@@ -1,14 +1,9 @@
 // These tests run the real main, and the real Python, on a fake disk.
 import system { FakeDisk, FakeEnv, FakeLog, FakeStdout }
 import ./legacy { Legacy }
-import ./sheets { Padding, full_sheet, separators, written }
+import ./sheets { Padding, full_sheet, header, separators, written }
 
-with Env = FakeEnv.new(),
-  Fs, Disk = FakeDisk.new(),
-  Log = FakeLog.new(),
-  Stdout, Console = FakeStdout.new()
-
-const sample_market: [u8] = embed "../sample/marketplace.json"
+const sample_market: Str = embed "../sample/marketplace.json"
 
 // Both fees round up at 1, 11, 21 and so on.
 const two_tenths =
@@ -17,20 +12,37 @@ const two_tenths =
     `{"rounding": "up", "bands": [{"percent": 10}]}`,
   )
 
-fn keeps_sheet(market: [u8], sheet: Str, flags: [Text] = []) -> u8 {
-  Fs.files["market"] = copy market
-  Fs.files["products"] = copy sheet.bytes
-  Env.arguments = flags + ["market", "products"]
-  main()
+data Outcome { exit_code: u8, output: Text, errors: List<Text> }
+
+// Each run has a disk and an output of its own.
+fn keeps(sheet: Str, market: Str = sample_market, flags: [Text] = []) -> Outcome {
+  with Env = FakeEnv.new(),
+      Fs, Disk = FakeDisk.new(),
+      Log = FakeLog.new(),
+      Stdout, Console = FakeStdout.new() {
+    Fs.files["market"] = copy market.bytes
+    Fs.files["products"] = copy sheet.bytes
+    Env.arguments = flags + ["market", "products"]
+    exit_code = main()
+    output = Stdout.out.utf8() else panic("a report is UTF-8")
+    Outcome { exit_code, output, errors: Log.lines }
+  }
 }
 
-fn keeps(market: [u8], rows: Str, flags: [Text] = []) -> u8 {
-  keeps_sheet(market, "name,target,ceiling,category,shipping,voucher\n{rows}", flags)
+// The report of a run that has to succeed.
+fn Outcome.report(self) -> Text {
+  expect @exit_code == 0 and @errors == []
+  @output
+}
+
+// The one message of a run that has to stop with this code, and print no report.
+fn Outcome.error(self, exit_code: u8) -> Text {
+  expect @exit_code == exit_code and @output == "" and @errors.size == 1
+  @errors[0]
 }
 
 test "both prices are compared, and the dips are marked" {
-  expect keeps(sample_market, "Batik,88000,125000,fashion,gratis-ongkir,") == 0
-  expect Stdout.out == """
+  expect keeps("{header}\nBatik,88000,125000,fashion,gratis-ongkir,").report() == """
     Batik: target Rp88.000, ceiling Rp125.000
       Old price  Rp101.200  leaves  Rp87.806  Rp194 short; in a dip
       New price   Rp98.100  leaves  Rp88.021  Rp21 over; charge Rp3.100 less
@@ -44,9 +56,8 @@ test "both prices are compared, and the dips are marked" {
 }
 
 test "an impossible target gets its shortfall and no price" {
-  expect keeps(sample_market, "Tempe,8000,9600,food,,\nPermen,500,1000,food,,\nEs,500,999,food,,")
-    == 0
-  expect Stdout.out == """
+  sheet = "{header}\nTempe,8000,9600,food,,\nPermen,500,1000,food,,\nEs,500,999,food,,"
+  expect keeps(sheet).report() == """
     Tempe: target Rp8.000, ceiling Rp9.600
       Old price  Rp9.200  leaves  Rp7.559  Rp441 short
       No price: Rp58 short. The most you can keep within the ceiling is Rp7.942.
@@ -66,8 +77,7 @@ test "an impossible target gets its shortfall and no price" {
 }
 
 test "--all-dips lists what rounding loses" {
-  expect keeps(two_tenths, "Jarum,8,20,a,b,", ["--all-dips"]) == 0
-  expect Stdout.out == """
+  expect keeps("{header}\nJarum,8,20,a,b,", two_tenths, ["--all-dips"]).report() == """
     Jarum: target Rp8, ceiling Rp20
       Old price  Rp10  leaves  Rp8  on target
       New price  Rp10  leaves  Rp8  on target; same price
@@ -81,8 +91,7 @@ test "--all-dips lists what rounding loses" {
 test "without --all-dips, a dip of Rp2 is listed, and one of Rp1 isn't" {
   bands = `[{}, {"start": 10, "flat": 2}, {"start": 20, "flat": 5}]`
   market = `{"markup_percent": 0, "commission": {"a": {"bands": BANDS}}}`.replace("BANDS", bands)
-  expect keeps(market, "Jarum,5,30,a,,") == 0
-  expect Stdout.out == """
+  expect keeps("{header}\nJarum,5,30,a,,", market).report() == """
     Jarum: target Rp5, ceiling Rp30
       Old price  Rp5  leaves  Rp5  on target
       New price  Rp5  leaves  Rp5  on target; same price
@@ -103,57 +112,54 @@ test "an old price is warned of from a dip's first price to its last, and not be
     (89_913, "Rp103.400", "Rp171 short"),
   )
 
-  expect keeps(sample_market, "Batik,{target},125000,fashion,gratis-ongkir,") == 0
-  line = Stdout.out.lines()[1]
+  report = keeps("{header}\nBatik,{target},125000,fashion,gratis-ongkir,").report()
+  line = report.lines()[1]
   expect line.contains(" {old_price}  leaves") and line.ends_with("  {remarks}")
 }
 
 test "an old price that's just at the ceiling isn't above it" {
-  expect keeps(two_tenths, "Jarum,8,10,a,b,") == 0
-  expect Stdout.out.lines()[1] == "  Old price  Rp10  leaves  Rp8  on target"
+  report = keeps("{header}\nJarum,8,10,a,b,", two_tenths).report()
+  expect report.lines()[1] == "  Old price  Rp10  leaves  Rp8  on target"
 }
 
 test "the largest markup gives an exact old price, and a larger one is refused" {
   market = `{"markup_percent": 1000000, "commission": {"a": {"bands": [{"percent": 0.01}]}}}`
-  row = "Emas,999999999999,1000000000000,a,,"
-  expect keeps(market, row) == 0
-  expect Stdout.out.contains("Rp10.000.999.999.989.999  leaves  Rp9.999.999.899.990.000")
-  expect keeps(market.replace("1000000", "1000000.01"), row) == 2
+  sheet = "{header}\nEmas,999999999999,1000000000000,a,,"
+  report = keeps(sheet, market).report()
+  expect report.contains("Rp10.000.999.999.989.999  leaves  Rp9.999.999.899.990.000")
+  expect keeps(sheet, market.replace("1000000", "1000000.01")).exit_code == 2
 }
 
 test "a name can't add lines to the report" {
-  expect keeps(two_tenths, "\"a\nb\x1b\",8,20,a,,") == 0
-  expect Stdout.out.starts_with("a\u{fffd}b\u{fffd}: target")
+  report = keeps("{header}\n\"a\nb\x1b\",8,20,a,,", two_tenths).report()
+  expect report.starts_with("a\u{fffd}b\u{fffd}: target")
 }
 
 test "a bad row stops the whole report" {
-  expect keeps(sample_market, "Tempe,8000,9600,food,,\nTahu,8000,9600,fod,,") == 2
-  expect Stdout.out == ""
-  expect Log.lines == [`keeps: products: line 3: the marketplace has no category "fod"`]
+  message = keeps("{header}\nTempe,8000,9600,food,,\nTahu,8000,9600,fod,,").error(2)
+  expect message == `keeps: products: line 3: the marketplace has no category "fod"`
 }
 
 test "a bad marketplace file is named" {
-  expect keeps(`{"markup_percent": 1, "price_step": 0, "commission": {}}`, "") == 2
-  expect Log.lines == [`keeps: market: "price_step": must be at least 1`]
+  market = `{"markup_percent": 1, "price_step": 0, "commission": {}}`
+  expect keeps(header, market).error(2) == `keeps: market: "price_step": must be at least 1`
 }
 
 test "nothing is suggested if the old routine disagrees" {
   Legacy.payouts.answer_next([7, 7])
-  expect keeps(two_tenths, "Jarum,8,20,a,b,") == 1
-  expect Stdout.out == ""
-  expect Log.lines[0].starts_with("keeps: Jarum: at a price of 10 the old routine pays 7,")
+  message = keeps("{header}\nJarum,8,20,a,b,", two_tenths).error(1)
+  expect message.starts_with("keeps: Jarum: at a price of 10 the old routine pays 7,")
 }
 
 test "a product that's sold in several units is priced for its worst order" {
   sheet = """
-    name,target,ceiling,category,shipping,voucher,max_units
+    {header},max_units
     Kopi satuan,70000,100000,food,gratis-ongkir,HEMAT10,
     Kopi Toraja,70000,100000,food,gratis-ongkir,HEMAT10,3
     Kemeja batik,88000,125000,fashion,gratis-ongkir,,3
     """
 
-  expect keeps_sheet(sample_market, sheet) == 0
-  expect Stdout.out == """
+  expect keeps(sheet).report() == """
     Kopi satuan: target Rp70.000, ceiling Rp100.000
       Old price  Rp80.500  leaves  Rp72.609  Rp2.609 over
       New price  Rp77.700  leaves  Rp70.040  Rp40 over; charge Rp2.800 less
@@ -192,8 +198,7 @@ test "a product may be sold only in fives, or from five up" {
     Keripik satuan;1;8000;15000;food;;;1
     """
 
-  expect keeps_sheet(sample_market, sheet) == 0
-  expect Stdout.out == """
+  expect keeps(sheet).report() == """
     Keripik isi lima: target Rp8.000, ceiling Rp15.000, orders of 5 units
       Old price  Rp9.200  leaves  Rp8.559  Rp559 over
       New price  Rp8.700  leaves  Rp8.080  Rp80 over; charge Rp500 less
@@ -224,14 +229,13 @@ test "what an order leaves is rounded down, and the smallest order wins a tie" {
     .replace("QUARTER", `"quarter": {"rounding": "up", "bands": [{"percent": 25}]}`)
     .replace("KURIR", `"kurir": {"rounding": "up", "bands": [{"percent": 45}]}`)
   sheet = """
-    name,target,ceiling,category,shipping,voucher,min_units,max_units
+    {header},min_units,max_units
     Negative,1,10,flat,,,2,3
     Tied,7,10,free,,,2,100
     Rounded,2,12,quarter,kurir,,1,2
     """
 
-  expect keeps_sheet(market, sheet, ["--all-dips"]) == 0
-  expect Stdout.out == """
+  expect keeps(sheet, market, ["--all-dips"]).report() == """
     Negative: target Rp1, ceiling Rp10, orders of 2 to 3 units
       Old price  Rp1  leaves  -Rp4  Rp5 short
       New price  Rp6  leaves   Rp1  on target; charge Rp5 more
@@ -258,7 +262,7 @@ test "what an order leaves is rounded down, and the smallest order wins a tie" {
 }
 
 test "bad sizes of order stop the report, with their line and column" {
-  (columns, rows, message) = each(
+  (columns, rows, place) = each(
     ("min_units,max_units", "Kopi,70000,100000,food,,,4,3", "line 2: max_units"),
     ("min_units", "Kopi,70000,100000,food,,,0", "line 2: min_units"),
     ("max_units", "Kopi,70000,100000,food,,,101", "line 2: max_units"),
@@ -269,29 +273,28 @@ test "bad sizes of order stop the report, with their line and column" {
     ),
   )
 
-  sheet = "name,target,ceiling,category,shipping,voucher,{columns}\n{rows}\n"
-  expect keeps_sheet(sample_market, sheet) == 2
-  expect Stdout.out == "" and Log.lines[0].starts_with("keeps: products: {message} ")
+  sheet = "{header},{columns}\n{rows}\n"
+  message = keeps(sheet).error(2)
+  expect message.starts_with("keeps: products: {place} ")
 }
 
 test "the largest order at the largest old price has an exact payout" {
   market = `{"markup_percent": 1000000, "commission": {"a": {"bands": [{"percent": 0.01}]}}}`
-  sheet = "name,target,ceiling,category,shipping,voucher,min_units\nEmas,999999999999,1,a,,,100"
-  expect keeps_sheet(market, sheet) == 0
-  expect Stdout.out.contains("old price: 100 units leave Rp999.999.989.999.000.000\n")
+  sheet = "{header},min_units\nEmas,999999999999,1,a,,,100"
+  report = keeps(sheet, market).report()
+  expect report.contains("old price: 100 units leave Rp999.999.989.999.000.000\n")
 }
 
 test "with no price, the highest limit on orders that would give one is named" {
   sheet = """
-    name,target,ceiling,category,shipping,voucher,min_units,max_units
+    {header},min_units,max_units
     Kopi Toraja,70000,80000,food,gratis-ongkir,HEMAT10,,3
     Kopi Bali,50000,58000,food,gratis-ongkir,HEMAT10,1,5
     Kopi Bali grosir,50000,58000,food,gratis-ongkir,HEMAT10,3,5
     Permen,400,900,food,,,2,100
     """
 
-  expect keeps_sheet(sample_market, sheet) == 0
-  expect Stdout.out == """
+  expect keeps(sheet).report() == """
     Kopi Toraja: target Rp70.000, ceiling Rp80.000, orders of 1 to 3 units
       Old price  Rp80.500  leaves  Rp65.848  Rp4.152 short; above the ceiling
       Worst order at the old price: 2 units leave Rp131.696
@@ -330,15 +333,14 @@ test "with no price, the highest limit on orders that would give one is named" {
 
 test "a tag price follows each new price" {
   sheet = """
-    name,target,ceiling,category,shipping,voucher
+    {header}
     Keripik tempe,8000,15000,food,,
     Kemeja batik,88000,125000,fashion,gratis-ongkir,
     Kursi rotan,900000,1000000,furniture,gratis-ongkir,HEMAT10
     Kopi Gayo 1 kg,140000,160000,food,gratis-ongkir,HEMAT10
     """
 
-  expect keeps_sheet(sample_market, sheet, ["--ending", "900"]) == 0
-  expect Stdout.out == """
+  expect keeps(sheet, flags: ["--ending", "900"]).report() == """
     Keripik tempe: target Rp8.000, ceiling Rp15.000
       Old price  Rp9.200  leaves  Rp7.559  Rp441 short
       New price  Rp9.700  leaves  Rp8.038  Rp38 over; charge Rp500 more
@@ -372,13 +374,12 @@ test "a tag price follows each new price" {
 
 test "a new price that has the ending is its own tag price" {
   sheet = """
-    name,target,ceiling,category,shipping,voucher
+    {header}
     Sambal roa,20630,29000,food,,
     Teh melati,18174,29000,food,,
     """
 
-  expect keeps_sheet(sample_market, sheet, ["--ending", "900"]) == 0
-  expect Stdout.out == """
+  expect keeps(sheet, flags: ["--ending", "900"]).report() == """
     Sambal roa: target Rp20.630, ceiling Rp29.000
       Old price  Rp23.800  leaves  Rp21.538  Rp908 over
       New price  Rp22.900  leaves  Rp20.677  Rp47 over; charge Rp900 less
@@ -397,13 +398,12 @@ test "a new price that has the ending is its own tag price" {
 
 test "the worst order at the tag price follows the new price's" {
   sheet = """
-    name,target,ceiling,category,shipping,voucher,min_units,max_units
+    {header},min_units,max_units
     Kopi Toraja,70000,100000,food,gratis-ongkir,HEMAT10,,3
     Kopi Bali,50000,58000,food,gratis-ongkir,HEMAT10,1,5
     """
 
-  expect keeps_sheet(sample_market, sheet, ["--ending", "9900"]) == 0
-  expect Stdout.out == """
+  expect keeps(sheet, flags: ["--ending", "9900"]).report() == """
     Kopi Toraja: target Rp70.000, ceiling Rp100.000, orders of 1 to 3 units
       Old price  Rp80.500  leaves  Rp65.848  Rp4.152 short
       New price  Rp85.600  leaves  Rp70.059  Rp59 over; charge Rp5.100 more
@@ -431,13 +431,12 @@ test "the worst order at the tag price follows the new price's" {
 
 test "an ending's leading zeros count, and a wider tag price lines up" {
   sheet = """
-    name,target,ceiling,category,shipping,voucher
+    {header}
     Keripik tempe,8000,15000,food,,
     Rendang,9000,15000,food,,
     """
 
-  expect keeps_sheet(sample_market, sheet, ["--ending", "000"]) == 0
-  expect Stdout.out == """
+  expect keeps(sheet, flags: ["--ending", "000"]).report() == """
     Keripik tempe: target Rp8.000, ceiling Rp15.000
       Old price   Rp9.200  leaves  Rp7.559  Rp441 short
       New price   Rp9.700  leaves  Rp8.038  Rp38 over; charge Rp500 more
@@ -458,12 +457,11 @@ test "--ending can be used with --all-dips" {
   market =
     `{"markup_percent": 10, "commission": {"food": {"bands": [{"percent": 5, "flat": 500}]}}}`
   sheet = """
-    name,target,ceiling,category,shipping,voucher
+    {header}
     Kerupuk,12000,20000,food,,
     """
 
-  expect keeps_sheet(market, sheet, ["--all-dips", "--ending", "99"]) == 0
-  expect Stdout.out == """
+  expect keeps(sheet, market, ["--all-dips", "--ending", "99"]).report() == """
     Kerupuk: target Rp12.000, ceiling Rp20.000
       Old price  Rp13.200  leaves  Rp12.040  Rp40 over
       New price  Rp13.158  leaves  Rp12.000  on target; charge Rp42 less
@@ -476,15 +474,13 @@ test "--ending can be used with --all-dips" {
 
 test "a bad ending stops the report, and names the option" {
   digits = each("9.900", "1234567", "", "-900", "+900", "Rp900")
-  expect keeps(sample_market, "Keripik tempe,8000,15000,food,,", ["--ending", digits]) == 2
-  expect Stdout.out == ""
-  expect Log.lines[0] == "keeps: --ending must be one to six plain digits, as in 900 (see --help)"
+  message = keeps("{header}\nKeripik tempe,8000,15000,food,,", flags: ["--ending", digits]).error(2)
+  expect message == "keeps: --ending must be one to six plain digits, as in 900 (see --help)"
 }
 
 test "a tag price never falls short in a dip, or goes above the ceiling" {
   rows = "Batik,89000,125000,fashion,gratis-ongkir,\nLurik,89000,102900,fashion,gratis-ongkir,"
-  expect keeps(sample_market, rows, ["--ending", "000"]) == 0
-  expect Stdout.out == """
+  expect keeps("{header}\n{rows}", flags: ["--ending", "000"]).report() == """
     Batik: target Rp89.000, ceiling Rp125.000
       Old price  Rp102.400  leaves  Rp88.862  Rp138 short; in a dip
       New price   Rp99.200  leaves  Rp89.022  Rp22 over; charge Rp3.200 less
@@ -505,22 +501,18 @@ test "a tag price never falls short in a dip, or goes above the ceiling" {
 }
 
 test "an ending that the price step rules out leaves the report as it was" {
-  sheet = "name,target,ceiling,category,shipping,voucher,max_units\nKopi,70000,100000,food,,,3"
-  expect keeps_sheet(sample_market, sheet) == 0
-  without = copy Stdout.out
-  expect keeps_sheet(sample_market, sheet, ["--ending", "99"]) == 0
-  expect Stdout.out == without + without
+  sheet = "{header},max_units\nKopi,70000,100000,food,,,3"
+  expect keeps(sheet, flags: ["--ending", "99"]).report() == keeps(sheet).report()
 }
 
 test "a zero-width character beside a cell hides neither a column nor a category" {
   sheet = """
-    name,target,ceiling,category,shipping,voucher,\u{2060} min_units,max_units\u{200b}
+    {header},\u{2060} min_units,max_units\u{200b}
     Kopi Toraja,70000,100000,food,gratis-ongkir,HEMAT10,,3
     \u{200c} Keripik tempe\u{200d},\u{feff}8000,15000 \u{2060}\u{a0},food\u{200b},,,1\u{200b},
     """
 
-  expect keeps_sheet(sample_market, sheet) == 0
-  expect Stdout.out == """
+  expect keeps(sheet).report() == """
     Kopi Toraja: target Rp70.000, ceiling Rp100.000, orders of 1 to 3 units
       Old price  Rp80.500  leaves  Rp65.848  Rp4.152 short
       New price  Rp85.600  leaves  Rp70.059  Rp59 over; charge Rp5.100 more
@@ -540,27 +532,20 @@ test "a zero-width character beside a cell hides neither a column nor a category
     """
 }
 
-// The report for a sheet that has to be accepted, on the sample's fees.
-fn report_on(sheet: Str, flags: [Text] = []) -> Text {
-  Stdout.out.clear()
-  expect keeps_sheet(sample_market, sheet, flags) == 0
-  Stdout.out.utf8() else panic("a report is UTF-8")
-}
-
 test "spaces around a cell never change the report" (paddings: List<Padding>) {
-  plain = report_on(written(full_sheet, ","))
+  plain = keeps(written(full_sheet, ",")).report()
   for separator in separators {
-    expect report_on(written(full_sheet, separator, paddings)) == plain
+    expect keeps(written(full_sheet, separator, paddings)).report() == plain
   }
 }
 
 test "a misspelled column is named as ignored" {
   sheet = """
-    SKU,name,target,ceiling,category,shipping,voucher, max units ,,SKU
+    SKU,{header}, max units ,,SKU
     K1,Kopi Toraja,70000,100000,food,gratis-ongkir,HEMAT10,3,,K2
     """
 
-  expect report_on(sheet) == """
+  expect keeps(sheet).report() == """
     Kopi Toraja: target Rp70.000, ceiling Rp100.000
       Old price  Rp80.500  leaves  Rp72.609  Rp2.609 over
       New price  Rp77.700  leaves  Rp70.040  Rp40 over; charge Rp2.800 less
@@ -598,19 +583,19 @@ test "the report names just the columns that have a title and weren't read" (
 
   named = titles.filter(title => title != :untitled).map(title => "\"{title.shown}\"")
   last_line = if named.is_empty() { "" } else { "Columns ignored: {named.join(", ")}.\n" }
-  plain = report_on(written(full_sheet, ","))
-  expect report_on(written(rows, ",", paddings)) == plain + last_line
+  plain = keeps(written(full_sheet, ",")).report()
+  expect keeps(written(rows, ",", paddings)).report() == plain + last_line
 }
 
 test "ditto marks that swallow a product are warned of" {
   sheet = """
-    name,target,ceiling,category,shipping,voucher,notes
+    {header},notes
     Keripik tempe,8000,15000,food,,,new recipe
     Keripik pisang,9000,15000,food,,,"
     Keripik singkong,7000,15000,food,,,"
     """
 
-  expect report_on(sheet) == """
+  expect keeps(sheet).report() == """
     Keripik tempe: target Rp8.000, ceiling Rp15.000
       Old price  Rp9.200  leaves  Rp7.559  Rp441 short
       New price  Rp9.700  leaves  Rp8.038  Rp38 over; charge Rp500 more
@@ -645,7 +630,7 @@ test "the last line counts the header and the products that run over several lin
   has_crlf: Bool,
 ) {
   title = if has_tall_header { "\"my\nnotes\"" } else { "notes" }
-  var sheet = "\nname,target,ceiling,category,shipping,voucher,{title}\n"
+  var sheet = "\n{header},{title}\n"
   var starts: List<Int> = if has_tall_header { [2] } else { [] }
   for row in rows {
     if row.is_counted { starts.push(sheet.count("\n") + 1) }
@@ -660,20 +645,20 @@ test "the last line counts the header and the products that run over several lin
   }
 
   if has_crlf { sheet = sheet.replace("\n", "\r\n") }
-  expect report_on(sheet).ends_with("\n{last_line}\n")
+  expect keeps(sheet).report().ends_with("\n{last_line}\n")
 }
 
 test "the count of rows of several lines has thousands marks, and the line's number has none" {
-  expect keeps(sample_market, "\n".repeat(1_000) + "\"Es\nteh\",1,1,food,,\n".repeat(1_000)) == 0
-  expect Stdout.out.ends_with(": 1.000. The first starts on line 1002, so check its quotes.\n")
+  rows = "\n".repeat(1_000) + "\"Es\nteh\",1,1,food,,\n".repeat(1_000)
+  report = keeps("{header}\n{rows}").report()
+  expect report.ends_with(": 1.000. The first starts on line 1002, so check its quotes.\n")
 }
 
 test "spaces beside a quoted cell are ignored" {
   rows = "\"Kopi, Gayo\" ,8000,15000,food,,\n"
     + "A, \"8000\", 15000,food,,\n"
     + "\u{200b}\"Teh, \"\"melati\"\" , wangi\"\u{a0},9000,15000,food,, \"\" \n"
-  expect keeps(sample_market, rows) == 0
-  expect Stdout.out == """
+  expect keeps("{header}\n{rows}").report() == """
     Kopi, Gayo: target Rp8.000, ceiling Rp15.000
       Old price  Rp9.200  leaves  Rp7.559  Rp441 short
       New price  Rp9.700  leaves  Rp8.038  Rp38 over; charge Rp500 more
@@ -695,7 +680,7 @@ test "spaces beside a quoted cell are ignored" {
 test "a tab that's the separator still separates quoted cells" {
   sheet = " \"name\" \ttarget\tceiling\tcategory\tshipping\t \"voucher\" \r\n"
     + "\"Kopi, Gayo\" \t \"8000\"\t15000\t\"food\"\t\t \"HEMAT10\" \r\n"
-  expect report_on(sheet) == """
+  expect keeps(sheet).report() == """
     Kopi, Gayo: target Rp8.000, ceiling Rp15.000
       Old price  Rp9.200  leaves  Rp7.559  Rp441 short
       New price  Rp9.700  leaves  Rp8.038  Rp38 over; charge Rp500 more
@@ -707,13 +692,12 @@ test "a tab that's the separator still separates quoted cells" {
 }
 
 test "a word beside a quoted cell stops the report, with its line" {
-  expect keeps(sample_market, `"Kopi" Gayo,8000,15000,food,,`) == 2
-  expect Stdout.out == "" and Log.lines[0].contains("line 2")
+  expect keeps("{header}\n\"Kopi\" Gayo,8000,15000,food,,").error(2).contains("line 2")
 }
 
 test "an empty row of commas doesn't hide a header with semicolons" {
-  sheet = ",,,,,\nname;target;ceiling;category;shipping;voucher\nKeripik tempe;8000;15000;food;;\n"
-  expect report_on(sheet) == """
+  sheet = ",,,,,\n{header.replace(",", ";")}\nKeripik tempe;8000;15000;food;;\n"
+  expect keeps(sheet).report() == """
     Keripik tempe: target Rp8.000, ceiling Rp15.000
       Old price  Rp9.200  leaves  Rp7.559  Rp441 short
       New price  Rp9.700  leaves  Rp8.038  Rp38 over; charge Rp500 more
@@ -727,7 +711,7 @@ test "an empty row of commas doesn't hide a header with semicolons" {
 test "a blank line above the header is numbered, and both warnings follow the options' report" {
   sheet = """
      |,;
-    name;target;ceiling;category;shipping;voucher;Deskripsi
+    {header.replace(",", ";")};Deskripsi
     Keripik tempe;8000;15000;food;;;"Renyah, gurih
     Tanpa pengawet
     Dikirim Senin"
@@ -735,7 +719,7 @@ test "a blank line above the header is numbered, and both warnings follow the op
     Renyah"\u{20}
     """
 
-  expect report_on(sheet, ["--all-dips", "--ending", "900"]) == """
+  expect keeps(sheet, flags: ["--all-dips", "--ending", "900"]).report() == """
     Keripik tempe: target Rp8.000, ceiling Rp15.000
       Old price  Rp9.200  leaves  Rp7.559  Rp441 short
       New price  Rp9.700  leaves  Rp8.038  Rp38 over; charge Rp500 more

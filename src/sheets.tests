@@ -1,4 +1,8 @@
 // Products' files for tests, written as a person might type or paste them.
+
+// The columns that every file has to have.
+pub const header = "name,target,ceiling,category,shipping,voucher"
+
 pub const separators: List<Text> = [",", ";", "\t", "|"]
 
 // All of Unicode's spaces but CR and LF, and then the zero-width ones.
