@@ -12,10 +12,10 @@ const two_tenths =
     `{"rounding": "up", "bands": [{"percent": 10}]}`,
   )
 
-data Outcome { exit_code: u8, output: Text, errors: List<Text> }
+pub data Outcome { exit_code: u8, output: Text, errors: List<Text> }
 
 // Each run has a disk and an output of its own.
-fn keeps(sheet: Str, market: Str = sample_market, flags: [Text] = []) -> Outcome {
+pub fn keeps(sheet: Str, market: Str = sample_market, flags: [Text] = []) -> Outcome {
   with Env = FakeEnv.new(),
       Fs, Disk = FakeDisk.new(),
       Log = FakeLog.new(),
@@ -30,13 +30,13 @@ fn keeps(sheet: Str, market: Str = sample_market, flags: [Text] = []) -> Outcome
 }
 
 // The report of a run that has to succeed.
-fn Outcome.report(self) -> Text {
+pub fn Outcome.report(self) -> Text {
   expect @exit_code == 0 and @errors == []
   @output
 }
 
 // The one message of a run that has to stop with this code, and print no report.
-fn Outcome.error(self, exit_code: u8) -> Text {
+pub fn Outcome.error(self, exit_code: u8) -> Text {
   expect @exit_code == exit_code and @output == "" and @errors.size == 1
   @errors[0]
 }
@@ -149,360 +149,6 @@ test "nothing is suggested if the old routine disagrees" {
   Legacy.payouts.answer_next([7, 7])
   message = keeps("{header}\nJarum,8,20,a,b,", two_tenths).error(1)
   expect message.starts_with("keeps: Jarum: at a price of 10 the old routine pays 7,")
-}
-
-test "a product that's sold in several units is priced for its worst order" {
-  sheet = """
-    {header},max_units
-    Kopi satuan,70000,100000,food,gratis-ongkir,HEMAT10,
-    Kopi Toraja,70000,100000,food,gratis-ongkir,HEMAT10,3
-    Kemeja batik,88000,125000,fashion,gratis-ongkir,,3
-    """
-
-  expect keeps(sheet).report() == """
-    Kopi satuan: target Rp70.000, ceiling Rp100.000
-      Old price  Rp80.500  leaves  Rp72.609  Rp2.609 over
-      New price  Rp77.700  leaves  Rp70.040  Rp40 over; charge Rp2.800 less
-      ! Dip: charging Rp30.000 to Rp31.200 leaves up to Rp1.104 less than charging Rp29.900
-
-    Kopi Toraja: target Rp70.000, ceiling Rp100.000, orders of 1 to 3 units
-      Old price  Rp80.500  leaves  Rp65.848  Rp4.152 short
-      New price  Rp85.600  leaves  Rp70.059  Rp59 over; charge Rp5.100 more
-      Worst order at the old price: 2 units leave Rp131.696
-      Worst order at the new price: 2 units leave Rp140.118
-      ! Dip: charging Rp30.000 to Rp30.500 leaves up to Rp533 less than charging Rp29.900
-      ! Dip: charging Rp50.000 to Rp54.400 leaves up to Rp3.663 less than charging Rp49.900
-      ! Dip: charging Rp75.000 to Rp76.000 leaves up to Rp881 less than charging Rp74.900
-
-    Kemeja batik: target Rp88.000, ceiling Rp125.000, orders of 1 to 3 units
-      Old price  Rp101.200  leaves  Rp87.806  Rp194 short
-      New price  Rp101.500  leaves  Rp88.070  Rp70 over; charge Rp300 more
-      Worst order at the old price: 1 unit leaves Rp87.806
-      Worst order at the new price: 1 unit leaves Rp88.070
-      ! Dip: charging Rp30.000 to Rp30.500 leaves up to Rp534 less than charging Rp29.900
-      ! Dip: charging Rp33.400 leaves Rp78 less than charging Rp33.300
-      ! Dip: charging Rp50.000 to Rp50.100 leaves up to Rp120 less than charging Rp49.900
-      ! Dip: charging Rp100.000 to Rp100.600 leaves up to Rp537 less than charging Rp99.900
-
-    Products priced: 3 of 3. Old prices that fall short: 2.
-    Dips of only Rp1 are left out. --all-dips lists them.
-
-    """
-}
-
-test "a product may be sold only in fives, or from five up" {
-  sheet = """
-    name; Min_Units ;target;ceiling;category;shipping;voucher;MAX_UNITS
-    Keripik isi lima; 5 ;8000;15000;food;;;
-    Keripik grosir;5;8000;15000;food;gratis-ongkir;HEMAT10;20
-    Keripik satuan;1;8000;15000;food;;;1
-    """
-
-  expect keeps(sheet).report() == """
-    Keripik isi lima: target Rp8.000, ceiling Rp15.000, orders of 5 units
-      Old price  Rp9.200  leaves  Rp8.559  Rp559 over
-      New price  Rp8.700  leaves  Rp8.080  Rp80 over; charge Rp500 less
-      Worst order at the old price: 5 units leave Rp42.795
-      Worst order at the new price: 5 units leave Rp40.401
-
-    Keripik grosir: target Rp8.000, ceiling Rp15.000, orders of 5 to 20 units
-      Old price  Rp9.200  leaves  Rp7.523  Rp477 short
-      New price  Rp9.800  leaves  Rp8.014  Rp14 over; charge Rp600 more
-      Worst order at the old price: 17 units leave Rp127.897
-      Worst order at the new price: 16 units leave Rp128.227
-      ! Dip: charging Rp7.500 to Rp7.900 leaves up to Rp409 less than charging Rp7.400
-
-    Keripik satuan: target Rp8.000, ceiling Rp15.000
-      Old price  Rp9.200  leaves  Rp7.559  Rp441 short
-      New price  Rp9.700  leaves  Rp8.038  Rp38 over; charge Rp500 more
-
-    Products priced: 3 of 3. Old prices that fall short: 2.
-    Dips of only Rp1 are left out. --all-dips lists them.
-
-    """
-}
-
-test "what an order leaves is rounded down, and the smallest order wins a tie" {
-  market = `{"markup_percent": 0, "commission": {FLAT, FREE, QUARTER}, "shipping": {KURIR}}`
-    .replace("FLAT", `"flat": {"bands": [{"flat": 9}]}`)
-    .replace("FREE", `"free": {"bands": [{}]}`)
-    .replace("QUARTER", `"quarter": {"rounding": "up", "bands": [{"percent": 25}]}`)
-    .replace("KURIR", `"kurir": {"rounding": "up", "bands": [{"percent": 45}]}`)
-  sheet = """
-    {header},min_units,max_units
-    Negative,1,10,flat,,,2,3
-    Tied,7,10,free,,,2,100
-    Rounded,2,12,quarter,kurir,,1,2
-    """
-
-  expect keeps(sheet, market, ["--all-dips"]).report() == """
-    Negative: target Rp1, ceiling Rp10, orders of 2 to 3 units
-      Old price  Rp1  leaves  -Rp4  Rp5 short
-      New price  Rp6  leaves   Rp1  on target; charge Rp5 more
-      Worst order at the old price: 2 units leave -Rp7
-      Worst order at the new price: 2 units leave Rp3
-
-    Tied: target Rp7, ceiling Rp10, orders of 2 to 100 units
-      Old price  Rp7  leaves  Rp7  on target
-      New price  Rp7  leaves  Rp7  on target; same price
-      Worst order at the old price: 2 units leave Rp14
-      Worst order at the new price: 2 units leave Rp14
-
-    Rounded: target Rp2, ceiling Rp12, orders of 1 to 2 units
-      Old price  Rp2  leaves  Rp0  Rp2 short
-      New price  Rp8  leaves  Rp2  on target; charge Rp6 more
-      Worst order at the old price: 1 unit leaves Rp0
-      Worst order at the new price: 1 unit leaves Rp2
-      ! Dip: charging Rp5 leaves Rp1 less than charging Rp4
-      ! Dip: charging Rp9 leaves Rp1 less than charging Rp8
-
-    Products priced: 3 of 3. Old prices that fall short: 2.
-
-    """
-}
-
-test "bad sizes of order stop the report, with their line and column" {
-  (columns, rows, place) = each(
-    ("min_units,max_units", "Kopi,70000,100000,food,,,4,3", "line 2: max_units"),
-    ("min_units", "Kopi,70000,100000,food,,,0", "line 2: min_units"),
-    ("max_units", "Kopi,70000,100000,food,,,101", "line 2: max_units"),
-    (
-      "max_units",
-      "Kopi,70000,500000000000,food,,,2\nTeh,70000,500000000001,food,,,2",
-      "line 3: max_units",
-    ),
-  )
-
-  sheet = "{header},{columns}\n{rows}\n"
-  message = keeps(sheet).error(2)
-  expect message.starts_with("keeps: products: {place} ")
-}
-
-test "the largest order at the largest old price has an exact payout" {
-  market = `{"markup_percent": 1000000, "commission": {"a": {"bands": [{"percent": 0.01}]}}}`
-  sheet = "{header},min_units\nEmas,999999999999,1,a,,,100"
-  report = keeps(sheet, market).report()
-  expect report.contains("old price: 100 units leave Rp999.999.989.999.000.000\n")
-}
-
-test "with no price, the highest limit on orders that would give one is named" {
-  sheet = """
-    {header},min_units,max_units
-    Kopi Toraja,70000,80000,food,gratis-ongkir,HEMAT10,,3
-    Kopi Bali,50000,58000,food,gratis-ongkir,HEMAT10,1,5
-    Kopi Bali grosir,50000,58000,food,gratis-ongkir,HEMAT10,3,5
-    Permen,400,900,food,,,2,100
-    """
-
-  expect keeps(sheet).report() == """
-    Kopi Toraja: target Rp70.000, ceiling Rp80.000, orders of 1 to 3 units
-      Old price  Rp80.500  leaves  Rp65.848  Rp4.152 short; above the ceiling
-      Worst order at the old price: 2 units leave Rp131.696
-      No price: Rp4.565 short. The most you can keep within the ceiling is Rp65.435.
-      Limiting orders to 1 unit would reach the target.
-      ! Dip: charging Rp30.000 to Rp30.500 leaves up to Rp533 less than charging Rp29.900
-      ! Dip: charging Rp50.000 to Rp54.400 leaves up to Rp3.663 less than charging Rp49.900
-      ! Dip: charging Rp75.000 to Rp76.000 leaves up to Rp881 less than charging Rp74.900
-
-    Kopi Bali: target Rp50.000, ceiling Rp58.000, orders of 1 to 5 units
-      Old price  Rp57.500  leaves  Rp47.064  Rp2.936 short
-      Worst order at the old price: 3 units leave Rp141.192
-      No price: Rp2.524 short. The most you can keep within the ceiling is Rp47.476.
-      Limiting orders to 2 units would reach the target.
-      ! Dip: charging Rp30.000 to Rp32.700 leaves up to Rp2.286 less than charging Rp29.900
-      ! Dip: charging Rp50.000 leaves Rp22 less than charging Rp49.900
-
-    Kopi Bali grosir: target Rp50.000, ceiling Rp58.000, orders of 3 to 5 units
-      Old price  Rp57.500  leaves  Rp47.064  Rp2.936 short
-      Worst order at the old price: 3 units leave Rp141.192
-      No price: Rp2.524 short. The most you can keep within the ceiling is Rp47.476.
-      ! Dip: charging Rp10.000 leaves Rp12 less than charging Rp9.900
-      ! Dip: charging Rp30.000 to Rp33.000 leaves up to Rp2.494 less than charging Rp29.900
-      ! Dip: charging Rp50.000 leaves Rp22 less than charging Rp49.900
-
-    Permen: target Rp400, ceiling Rp900, orders of 2 to 100 units
-      Old price  Rp1.000  leaves  Rp332  Rp68 short; above the ceiling
-      Worst order at the old price: 2 units leave Rp665
-      No price: Rp400 short. The ceiling is below the lowest price that can be listed.
-
-    Products priced: 0 of 4. Old prices that fall short: 4.
-    Dips of only Rp1 are left out. --all-dips lists them.
-
-    """
-}
-
-test "a tag price follows each new price" {
-  sheet = """
-    {header}
-    Keripik tempe,8000,15000,food,,
-    Kemeja batik,88000,125000,fashion,gratis-ongkir,
-    Kursi rotan,900000,1000000,furniture,gratis-ongkir,HEMAT10
-    Kopi Gayo 1 kg,140000,160000,food,gratis-ongkir,HEMAT10
-    """
-
-  expect keeps(sheet, flags: ["--ending", "900"]).report() == """
-    Keripik tempe: target Rp8.000, ceiling Rp15.000
-      Old price  Rp9.200  leaves  Rp7.559  Rp441 short
-      New price  Rp9.700  leaves  Rp8.038  Rp38 over; charge Rp500 more
-      Tag price  Rp9.900  leaves  Rp8.229  Rp229 over; charge Rp700 more
-
-    Kemeja batik: target Rp88.000, ceiling Rp125.000
-      Old price  Rp101.200  leaves  Rp87.806  Rp194 short; in a dip
-      New price   Rp98.100  leaves  Rp88.021  Rp21 over; charge Rp3.100 less
-      Tag price   Rp98.900  leaves  Rp88.749  Rp749 over; charge Rp2.300 less
-      ! Dip: charging Rp30.000 to Rp31.200 leaves up to Rp1.105 less than charging Rp29.900
-      ! Dip: charging Rp100.000 to Rp103.300 leaves up to Rp2.909 less than charging Rp99.900
-
-    Kursi rotan: target Rp900.000, ceiling Rp1.000.000
-      Old price  Rp1.035.000  leaves  Rp963.750  Rp63.750 over; above the ceiling
-      New price    Rp971.300  leaves  Rp900.050  Rp50 over; charge Rp63.700 less
-      Tag price    Rp971.900  leaves  Rp900.650  Rp650 over; charge Rp63.100 less
-      ! Dip: charging Rp30.000 to Rp31.200 leaves up to Rp1.106 less than charging Rp29.900
-      ! Dip: charging Rp150.000 to Rp166.500 leaves up to Rp13.335 less than charging Rp149.900
-
-    Kopi Gayo 1 kg: target Rp140.000, ceiling Rp160.000
-      Old price  Rp161.000  leaves  Rp131.696  Rp8.304 short; above the ceiling
-      No price: Rp3.717 short. The most you can keep within the ceiling is Rp136.283.
-      ! Dip: charging Rp30.000 to Rp31.200 leaves up to Rp1.104 less than charging Rp29.900
-      ! Dip: charging Rp150.000 to Rp160.000 leaves up to Rp13.671 less than charging Rp149.900
-
-    Products priced: 3 of 4. Old prices that fall short: 3.
-    Dips of only Rp1 are left out. --all-dips lists them.
-
-    """
-}
-
-test "a new price that has the ending is its own tag price" {
-  sheet = """
-    {header}
-    Sambal roa,20630,29000,food,,
-    Teh melati,18174,29000,food,,
-    """
-
-  expect keeps(sheet, flags: ["--ending", "900"]).report() == """
-    Sambal roa: target Rp20.630, ceiling Rp29.000
-      Old price  Rp23.800  leaves  Rp21.538  Rp908 over
-      New price  Rp22.900  leaves  Rp20.677  Rp47 over; charge Rp900 less
-      Tag price  Rp22.900  leaves  Rp20.677  Rp47 over; charge Rp900 less
-
-    Teh melati: target Rp18.174, ceiling Rp29.000
-      Old price  Rp21.000  leaves  Rp18.857  Rp683 over
-      New price  Rp20.300  leaves  Rp18.187  Rp13 over; charge Rp700 less
-      Tag price  Rp20.900  leaves  Rp18.762  Rp588 over; charge Rp100 less
-
-    Products priced: 2 of 2. Old prices that fall short: 0.
-    Dips of only Rp1 are left out. --all-dips lists them.
-
-    """
-}
-
-test "the worst order at the tag price follows the new price's" {
-  sheet = """
-    {header},min_units,max_units
-    Kopi Toraja,70000,100000,food,gratis-ongkir,HEMAT10,,3
-    Kopi Bali,50000,58000,food,gratis-ongkir,HEMAT10,1,5
-    """
-
-  expect keeps(sheet, flags: ["--ending", "9900"]).report() == """
-    Kopi Toraja: target Rp70.000, ceiling Rp100.000, orders of 1 to 3 units
-      Old price  Rp80.500  leaves  Rp65.848  Rp4.152 short
-      New price  Rp85.600  leaves  Rp70.059  Rp59 over; charge Rp5.100 more
-      Tag price  Rp89.900  leaves  Rp73.610  Rp3.610 over; charge Rp9.400 more
-      Worst order at the old price: 2 units leave Rp131.696
-      Worst order at the new price: 2 units leave Rp140.118
-      Worst order at the tag price: 2 units leave Rp147.220
-      ! Dip: charging Rp30.000 to Rp30.500 leaves up to Rp533 less than charging Rp29.900
-      ! Dip: charging Rp50.000 to Rp54.400 leaves up to Rp3.663 less than charging Rp49.900
-      ! Dip: charging Rp75.000 to Rp76.000 leaves up to Rp881 less than charging Rp74.900
-
-    Kopi Bali: target Rp50.000, ceiling Rp58.000, orders of 1 to 5 units
-      Old price  Rp57.500  leaves  Rp47.064  Rp2.936 short
-      Worst order at the old price: 3 units leave Rp141.192
-      No price: Rp2.524 short. The most you can keep within the ceiling is Rp47.476.
-      Limiting orders to 2 units would reach the target.
-      ! Dip: charging Rp30.000 to Rp32.700 leaves up to Rp2.286 less than charging Rp29.900
-      ! Dip: charging Rp50.000 leaves Rp22 less than charging Rp49.900
-
-    Products priced: 1 of 2. Old prices that fall short: 2.
-    Dips of only Rp1 are left out. --all-dips lists them.
-
-    """
-}
-
-test "an ending's leading zeros count, and a wider tag price lines up" {
-  sheet = """
-    {header}
-    Keripik tempe,8000,15000,food,,
-    Rendang,9000,15000,food,,
-    """
-
-  expect keeps(sheet, flags: ["--ending", "000"]).report() == """
-    Keripik tempe: target Rp8.000, ceiling Rp15.000
-      Old price   Rp9.200  leaves  Rp7.559  Rp441 short
-      New price   Rp9.700  leaves  Rp8.038  Rp38 over; charge Rp500 more
-      Tag price  Rp10.000  leaves  Rp8.325  Rp325 over; charge Rp800 more
-
-    Rendang: target Rp9.000, ceiling Rp15.000
-      Old price  Rp10.400  leaves  Rp8.708  Rp292 short
-      New price  Rp10.800  leaves  Rp9.091  Rp91 over; charge Rp400 more
-      Tag price  Rp11.000  leaves  Rp9.282  Rp282 over; charge Rp600 more
-
-    Products priced: 2 of 2. Old prices that fall short: 2.
-    Dips of only Rp1 are left out. --all-dips lists them.
-
-    """
-}
-
-test "--ending can be used with --all-dips" {
-  market =
-    `{"markup_percent": 10, "commission": {"food": {"bands": [{"percent": 5, "flat": 500}]}}}`
-  sheet = """
-    {header}
-    Kerupuk,12000,20000,food,,
-    """
-
-  expect keeps(sheet, market, ["--all-dips", "--ending", "99"]).report() == """
-    Kerupuk: target Rp12.000, ceiling Rp20.000
-      Old price  Rp13.200  leaves  Rp12.040  Rp40 over
-      New price  Rp13.158  leaves  Rp12.000  on target; charge Rp42 less
-      Tag price  Rp13.199  leaves  Rp12.039  Rp39 over; charge Rp1 less
-
-    Products priced: 1 of 1. Old prices that fall short: 0.
-
-    """
-}
-
-test "a bad ending stops the report, and names the option" {
-  digits = each("9.900", "1234567", "", "-900", "+900", "Rp900")
-  message = keeps("{header}\nKeripik tempe,8000,15000,food,,", flags: ["--ending", digits]).error(2)
-  expect message == "keeps: --ending must be one to six plain digits, as in 900 (see --help)"
-}
-
-test "a tag price never falls short in a dip, or goes above the ceiling" {
-  rows = "Batik,89000,125000,fashion,gratis-ongkir,\nLurik,89000,102900,fashion,gratis-ongkir,"
-  expect keeps("{header}\n{rows}", flags: ["--ending", "000"]).report() == """
-    Batik: target Rp89.000, ceiling Rp125.000
-      Old price  Rp102.400  leaves  Rp88.862  Rp138 short; in a dip
-      New price   Rp99.200  leaves  Rp89.022  Rp22 over; charge Rp3.200 less
-      Tag price  Rp103.000  leaves  Rp89.390  Rp390 over; charge Rp600 more
-      ! Dip: charging Rp30.000 to Rp31.200 leaves up to Rp1.105 less than charging Rp29.900
-      ! Dip: charging Rp100.000 to Rp103.300 leaves up to Rp2.909 less than charging Rp99.900
-
-    Lurik: target Rp89.000, ceiling Rp102.900
-      Old price  Rp102.400  leaves  Rp88.862  Rp138 short; in a dip
-      New price   Rp99.200  leaves  Rp89.022  Rp22 over; charge Rp3.200 less
-      ! Dip: charging Rp30.000 to Rp31.200 leaves up to Rp1.105 less than charging Rp29.900
-      ! Dip: charging Rp100.000 to Rp102.900 leaves up to Rp2.909 less than charging Rp99.900
-
-    Products priced: 2 of 2. Old prices that fall short: 2.
-    Dips of only Rp1 are left out. --all-dips lists them.
-
-    """
-}
-
-test "an ending that the price step rules out leaves the report as it was" {
-  sheet = "{header},max_units\nKopi,70000,100000,food,,,3"
-  expect keeps(sheet, flags: ["--ending", "99"]).report() == keeps(sheet).report()
 }
 
 test "a zero-width character beside a cell hides neither a column nor a category" {
