@@ -175,3 +175,76 @@ test "an ending that the price step rules out leaves the report as it was" {
   sheet = "{header},max_units\nKopi,70000,100000,food,,,3"
   expect keeps(sheet, flags: ["--ending", "99"]).report() == keeps(sheet).report()
 }
+
+test "the last ending is the one that's read, and a tag price in a dip has no warning" {
+  sheet = """
+    {header}
+    Batik,89000,125000,fashion,gratis-ongkir,
+    Lurik,89000,109900,fashion,gratis-ongkir,
+    Tenun,86000,125000,fashion,gratis-ongkir,
+    """
+
+  expect keeps(sheet, flags: ["--ending", "900", "--ending", "0000"]).report() == """
+    Batik: target Rp89.000, ceiling Rp125.000
+      Old price  Rp102.400  leaves  Rp88.862  Rp138 short; in a dip
+      New price   Rp99.200  leaves  Rp89.022  Rp22 over; charge Rp3.200 less
+      Tag price  Rp110.000  leaves  Rp95.550  Rp6.550 over; charge Rp7.600 more
+      ! Dip: charging Rp30.000 to Rp31.200 leaves up to Rp1.105 less than charging Rp29.900
+      ! Dip: charging Rp100.000 to Rp103.300 leaves up to Rp2.909 less than charging Rp99.900
+
+    Lurik: target Rp89.000, ceiling Rp109.900
+      Old price  Rp102.400  leaves  Rp88.862  Rp138 short; in a dip
+      New price   Rp99.200  leaves  Rp89.022  Rp22 over; charge Rp3.200 less
+      ! Dip: charging Rp30.000 to Rp31.200 leaves up to Rp1.105 less than charging Rp29.900
+      ! Dip: charging Rp100.000 to Rp103.300 leaves up to Rp2.909 less than charging Rp99.900
+
+    Tenun: target Rp86.000, ceiling Rp125.000
+      Old price   Rp98.900  leaves  Rp88.749  Rp2.749 over
+      New price   Rp95.900  leaves  Rp86.019  Rp19 over; charge Rp3.000 less
+      Tag price  Rp100.000  leaves  Rp86.750  Rp750 over; charge Rp1.100 more
+      ! Dip: charging Rp30.000 to Rp31.200 leaves up to Rp1.105 less than charging Rp29.900
+      ! Dip: charging Rp100.000 to Rp103.300 leaves up to Rp2.909 less than charging Rp99.900
+
+    Products priced: 3 of 3. Old prices that fall short: 2.
+    Dips of only Rp1 are left out. --all-dips lists them.
+
+    """
+}
+
+test "a tag price keeps to a step of Rp300, and a product with no price gets none" {
+  market = `{"markup_percent": 12.5, "min_price": 1000, "price_step": 300, CRAFT, POTONG}`
+    .replace("CRAFT", `"commission": {"craft": {"rounding": "down", "bands": [BAND]}}`)
+    .replace("BAND", `{"percent": 7.77, "cap": 700, "flat": 250}`)
+    .replace("POTONG", `"vouchers": {"POTONG": {"flat": 5000}}`)
+  sheet = """
+    {header}
+    Gantungan,500,3000,craft,,POTONG
+    Gelang,4000,20000,craft,,
+    Tas,9000,20000,craft,,POTONG
+    Contoh,0,1100,craft,,
+    """
+
+  expect keeps(sheet, market, ["--ending", "900"]).report() == """
+    Gantungan: target Rp500, ceiling Rp3.000
+      Old price  Rp1.200  leaves  -Rp250  Rp750 short
+      No price: Rp750 short. The most you can keep within the ceiling is -Rp250.
+
+    Gelang: target Rp4.000, ceiling Rp20.000
+      Old price  Rp4.500  leaves  Rp3.901  Rp99 short
+      New price  Rp4.800  leaves  Rp4.178  Rp178 over; charge Rp300 more
+      Tag price  Rp6.900  leaves  Rp6.114  Rp2.114 over; charge Rp2.400 more
+
+    Tas: target Rp9.000, ceiling Rp20.000
+      Old price  Rp10.200  leaves  Rp4.546  Rp4.454 short
+      New price  Rp15.000  leaves  Rp9.050  Rp50 over; charge Rp4.800 more
+      Tag price  Rp15.900  leaves  Rp9.950  Rp950 over; charge Rp5.700 more
+
+    Contoh: target Rp0, ceiling Rp1.100
+      Old price  Rp1.200  leaves  Rp857  Rp857 over; above the ceiling
+      No price: Rp0 short. The ceiling is below the lowest price that can be listed.
+
+    Products priced: 2 of 4. Old prices that fall short: 3.
+    Dips of only Rp1 are left out. --all-dips lists them.
+
+    """
+}

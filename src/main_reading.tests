@@ -14,6 +14,27 @@ test "a bad row stops the whole report" {
   expect message == `keeps: products: line 3: the marketplace has no category "fod"`
 }
 
+test "a misspelled name in the marketplace's file is refused" {
+  market = `{"markup_percent": 10, "commission": {"food": {"bands": [{"precent": 5}]}}}`
+  expect keeps("{header}\nKerupuk,10000,20000,food,,\n", market).error(2).contains("precent")
+}
+
+test "an amount with a thousands mark is refused, on a line that counts the blank ones" {
+  sheet = "{header}\nKeripik tempe,8000,15000,food,,\n\nKemeja batik,88.000,125000,fashion,,\n"
+  expect keeps(sheet).error(2)
+    == "keeps: products: line 4: "
+      + `the target has to be 0 to 1000000000000 rupiah in plain digits, not "88.000"`
+}
+
+test "rates that add up to 100% are refused, even in a band that's above the ceiling" {
+  market = `{"markup_percent": 10, "commission": {FOOD}, "shipping": {KURIR}}`
+    .replace("FOOD", `"food": {"bands": [{"percent": 5}, {"start": 500000, "percent": 60}]}`)
+    .replace("KURIR", `"kurir": {"bands": [{"percent": 40}]}`)
+  sheet = "{header}\nKerupuk,10000,20000,food,,\nSambal,10000,20000,food,kurir,\n"
+  expect keeps(sheet, market).error(2)
+    == "keeps: products: line 3: the top commission and shipping rates add up to 100% or more"
+}
+
 test "a word beside a quoted cell stops the report, with its line" {
   expect keeps("{header}\n\"Kopi\" Gayo,8000,15000,food,,").error(2).contains("line 2")
 }
@@ -102,6 +123,61 @@ test "an empty row of commas doesn't hide a header with semicolons" {
     Dips of only Rp1 are left out. --all-dips lists them.
 
     """
+}
+
+test "a file with bars is read, with its header lined up by tabs and its odd characters" {
+  sheet = "\u{feff}Name\t|\tTarget\t|\tCeiling\t|\tCategory\t|\tShipping\t|\tVoucher"
+    + "\t|\tCata\x1btan\r\n||\r\n"
+    + "Keripik\x07 tempe|8000|15000|food|||baru\r\n\r\n"
+    + "Te\u{200b}h, manis; dingin|9000|15000|food|||\r\n"
+  expect keeps(sheet).report() == """
+    Keripik\u{fffd} tempe: target Rp8.000, ceiling Rp15.000
+      Old price  Rp9.200  leaves  Rp7.559  Rp441 short
+      New price  Rp9.700  leaves  Rp8.038  Rp38 over; charge Rp500 more
+
+    Te\u{200b}h, manis; dingin: target Rp9.000, ceiling Rp15.000
+      Old price  Rp10.400  leaves  Rp8.708  Rp292 short
+      New price  Rp10.800  leaves  Rp9.091  Rp91 over; charge Rp400 more
+
+    Products priced: 2 of 2. Old prices that fall short: 2.
+    Dips of only Rp1 are left out. --all-dips lists them.
+    Columns ignored: "Cata\u{fffd}tan".
+
+    """
+}
+
+// Zero-width characters in the marketplace's names
+
+test "an exact name wins, a pasted one matches, and an empty cell is never a voucher's name" {
+  market = `{"markup_percent": 10, "price_step": 100, "commission": {FOODS, CRAFT}, VOUCHERS}`
+    .replace(
+      "FOODS",
+      `"food\u200b": {"bands": [{"percent": 20}]}, "food": {"bands": [{"percent": 5}]}`,
+    )
+    .replace("CRAFT", `"\ufeffcraft": {"bands": [{"percent": 8}]}`)
+    .replace("VOUCHERS", `"vouchers": {"HEMAT\u2060": {"flat": 1000}, "": {"flat": 3000}}`)
+  sheet = "{header}\nKerupuk,10000,20000,food,,\nGelang,10000,20000,craft,,HEMAT\n"
+  expect keeps(sheet, market).report() == """
+    Kerupuk: target Rp10.000, ceiling Rp20.000
+      Old price  Rp11.000  leaves  Rp10.450  Rp450 over
+      New price  Rp10.600  leaves  Rp10.070  Rp70 over; charge Rp400 less
+
+    Gelang: target Rp10.000, ceiling Rp20.000
+      Old price  Rp11.000  leaves   Rp9.200  Rp800 short
+      New price  Rp11.900  leaves  Rp10.028  Rp28 over; charge Rp900 more
+
+    Products priced: 2 of 2. Old prices that fall short: 1.
+    Dips of only Rp1 are left out. --all-dips lists them.
+
+    """
+}
+
+test "neither of two pasted names is guessed" {
+  market = `{"markup_percent": 10, "commission": {AFTER, BEFORE}}`
+    .replace("AFTER", `"food\u200b": {"bands": [{"percent": 20}]}`)
+    .replace("BEFORE", `"\u200bfood": {"bands": [{"percent": 5}]}`)
+  expect keeps("{header}\nKerupuk,10000,20000,food,,\n", market).error(2)
+    == `keeps: products: line 2: the marketplace has no category "food"`
 }
 
 // Ignored columns
