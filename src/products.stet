@@ -4,6 +4,7 @@ import unicode
 import ./fees { Rupiah, Terms, max_rupiah, most_units, no_fee, no_voucher, rates_leave_a_share }
 import ./marketplace { Marketplace }
 import ./orders { Listing, Units }
+import ./spaces { has_plain_space_at_an_end, is_space, trimmed }
 
 pub data Product { name: Text, target: Rupiah, ceiling: Rupiah, listing: Listing }
 
@@ -51,13 +52,6 @@ data Header {
   max_units: Int?,
   ignored_titles: List<Text>,
 }
-
-// Zero-width characters count, as they do for `is_blank`. `unicode.trim` would leave them.
-fn is_space(c: Char) -> Bool {
-  c.is_space() or c is '\u{200b}'..='\u{200d}' | '\u{2060}' | '\u{feff}'
-}
-
-fn trimmed(cell: Str) -> Str { unicode.trim_where(cell, is_space) }
 
 fn find_optional_column(names: [Text], column: Str, line: Int) -> Int? {
   claim if succeeds {
@@ -178,9 +172,11 @@ fn Row.order_sizes(self, ceiling: Rupiah, line: Int) -> (Units, Units) {
   (min_units, max_units)
 }
 
-// A name that's pasted into both files brings its zero-width characters to the marketplace too.
+// A name that's pasted into both files brings its zero-width characters to the marketplace too, and
+// only the cell is trimmed. A key that begins or ends in a plain space gets no such allowance,
+// since the merchant can see that space and remove it.
 fn is_pasted_as(name: Str, key: Str) -> Bool {
-  not name.is_empty() and trimmed(key) == name and unicode.trim(key) == key
+  not name.is_empty() and trimmed(key) == name and not has_plain_space_at_an_end(key)
 }
 
 fn look_up<T: Copy>(entries: Map<Text, T>, name: Str, kind: Str, line: Int) -> T {
@@ -235,7 +231,7 @@ fn trim_around_quotes(text: Str, separator: csv.Separator) -> Text {
 // Moves to the next row that isn't blank, if there is one.
 fn next_filled(edit reader: csv.Reader) -> Bool {
   while reader.next() {
-    if not reader.row.all(cell => cell.is_blank()) { return true }
+    if not reader.row.all(cell => trimmed(cell).is_empty()) { return true }
   }
 
   false
