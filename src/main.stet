@@ -8,6 +8,7 @@ import ./endings { Ending }
 import ./fees { Rupiah, rounding_loss }
 import ./marketplace { Marketplace }
 import ./products { Catalog, Product }
+import ./products_file
 import ./report
 
 // Finds the lowest listing price that leaves each product's target, and compares it with the old
@@ -37,7 +38,7 @@ fn read_marketplace(file: cli.File) -> Marketplace {
 
 fn read_products(file: cli.File, market: Marketplace) -> Catalog {
   text = read_text(file)
-  products.parse(text, market) catch e { fail Failure.bad_input("{file}: {e}") }
+  products_file.parse(text, market) catch e { fail Failure.bad_input("{file}: {e}") }
 }
 
 // `compared` has this product's proved advice and tag price, and its dips that lose more than
