@@ -1,23 +1,14 @@
 // Reads the merchant's products from CSV, and looks up the terms that each is sold on.
 import csv
-import unicode
 import ./fees { Rupiah, Terms, max_rupiah, most_units, no_fee, no_voucher, rates_leave_a_share }
 import ./marketplace { Marketplace }
 import ./orders { Listing, Units }
 import ./products { Catalog, Product }
-import ./spaces { has_plain_space_at_an_end, is_space, trimmed }
-
-pub data BadRow { line: Int, problem: Text }
-
-pub BadRow is Shown {
-  fn text(self) -> Text { "line {@line}: {@problem}" }
-}
+import ./rows { BadRow, Sheet, separators }
+import ./spaces { has_plain_space_at_an_end, trimmed }
 
 const columns: List<Text> = ["name", "target", "ceiling", "category", "shipping", "voucher"]
 const optional_columns: List<Text> = ["min_units", "max_units"]
-
-// The first wins a tie, so the tab is last: it may be only a space around one of the others.
-const separators: List<csv.Separator> = [',', ';', '|', '\t']
 
 // The amounts are text because a CSV number would take 85.000, Indonesian for 85 thousand, as 85.
 data Row {
@@ -202,83 +193,29 @@ fn Row.product(self, market: Marketplace, line: Int) -> Product {
   Product { name: @name, target, ceiling, listing }
 }
 
-fn ends_cell(c: Char, separator: csv.Separator) -> Bool { c == Char(separator) or c is '\r' | '\n' }
-
-// `csv.repair` does this only for plain spaces and tabs. Line numbers stay the same.
-fn trim_around_quotes(text: Str, separator: csv.Separator) -> Text {
-  var parts = text.split('"').list()
-
-  // Every other part is outside quotes.
-  for at in 0..parts.size by 2 {
-    rest = unicode.trim_where(parts[at], c => is_space(c) and not ends_cell(c, separator))
-
-    // `"a" "b"` has to be refused, so it mustn't become the one cell `"a""b"`.
-    would_join_quotes = rest.is_empty() and 0 < at < parts.size - 1
-    if not would_join_quotes { parts[at] = rest }
-  }
-
-  parts.join("\"")
-}
-
-// Moves to the next row that isn't blank, if there is one.
-fn next_filled(edit reader: csv.Reader) -> Bool {
-  while reader.next() {
-    if not reader.row.all(cell => trimmed(cell).is_empty()) { return true }
-  }
-
-  false
-}
-
-fn is_space_or_separator(c: Char) -> Bool {
-  is_space(c) or separators.any(separator => c == Char(separator))
-}
-
-// Moves a new reader of `text` to the header, if there is one. A blank line above the header may
-// have any of the separators.
-fn move_to_header(edit reader: csv.Reader, text: Str) -> Bool {
-  lines = text.lines()
-  while next_filled(edit reader) {
-    if not lines[reader.line - 1].chars.all(is_space_or_separator) { return true }
-  }
-
-  false
-}
-
-// How many of the needed columns the header has, if it's split at this separator.
-fn columns_found(text: Str, separator: csv.Separator) -> Int {
-  strict_text = trim_around_quotes(text, separator)
-  var reader = csv.reader(strict_text, separator)
-  has_header = move_to_header(edit reader, strict_text) catch csv.ParseError(_) { false }
-  if not has_header { return 0 }
-  columns.count(column => reader.row.any(cell => column_name(cell) == column))
+fn needed_columns_found(sheet: Sheet) -> Int {
+  // If no other separator does better, `parse` meets the same fault and reports it.
+  rows = sheet.rows() catch _ { return 0 }
+  columns.count(column => rows.cells().any(cell => column_name(cell) == column))
 }
 
 // An Indonesian spreadsheet saves its CSV with semicolons. Only the header decides, since
 // `csv.guess_separator` can be misled by what's typed in the rows.
 fn find_separator(text: Str) -> csv.Separator {
-  separators.max_by(separator => columns_found(text, separator)) else panic("there are separators")
+  separators.max_by(separator => needed_columns_found(Sheet(text, separator)))
+    else panic("there are separators")
 }
 
-// Two ditto marks are read as one cell of several lines, which swallows the rows between them.
-fn is_multiline(cells: [Text]) -> Bool { cells.any(cell => cell.has('\n')) }
-
 pub fn parse(text: Str, market: Marketplace) -> Catalog {
-  separator = find_separator(text)
-  strict_text = trim_around_quotes(text, separator)
-
-  // `csv.named_reader` would refuse a short blank row, and two extra columns that share a name.
-  var reader = csv.reader(strict_text, separator)
-  if not move_to_header(edit reader, strict_text) {
-    fail BadRow { line: 1, problem: "there's no header" }
-  }
-
-  header = Header(reader.row, reader.line)
+  sheet = Sheet(text, find_separator(text))
+  var rows = sheet.rows()
+  header = Header(rows.cells(), rows.line())
 
   var products = List<Product>(), multiline_starts = List<Int>()
-  if is_multiline(reader.row) { multiline_starts.push(reader.line) }
-  while next_filled(edit reader) {
-    products.push(header.row(reader.row, reader.line).product(market, reader.line))
-    if is_multiline(reader.row) { multiline_starts.push(reader.line) }
+  if rows.is_multiline() { multiline_starts.push(rows.line()) }
+  while rows.next() {
+    products.push(header.row(rows.cells(), rows.line()).product(market, rows.line()))
+    if rows.is_multiline() { multiline_starts.push(rows.line()) }
   }
 
   Catalog { products, ignored_titles: header.ignored_titles, multiline_starts }
