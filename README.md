@@ -118,7 +118,7 @@ The older Python module, [legacy/seller_pricing.py](legacy/seller_pricing.py), s
 
 These proofs begin once the files and the options are read, and stop where the figures are put into words. They don't say that a run ends with a report.
 
-One rule of reading is proved too. Once the header is split into cells, every column with a title is either taken as one of the eight or listed as ignored (src/products_file.stet), and the report is handed the warnings just as reading returned them (src/main.stet). Splitting and trimming the cells, returning that list with the products, and printing it are only tested.
+One rule of reading is proved too. Once the header is split into cells, every column with a title is either taken as one of the eight or listed as ignored (src/columns.stet), and the report is handed the warnings just as reading returned them (src/main.stet). Splitting and trimming the cells, returning that list with the products, and printing it are only tested.
 
 **Checked on every run:** the Python works out every allowed order at the prices below. If it differs from the copy by a rupiah, there's no report. It's proved that none of these checks is skipped (src/comparison.stet).
 - The new price, the permitted price just under it, and the tag price.

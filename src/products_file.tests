@@ -1,3 +1,4 @@
+import csv
 import ./fees { Band, Fee, Voucher }
 import ./samples { cliff, singly }
 import ./sheets { spaces }
@@ -90,7 +91,7 @@ test "commas in a description of several lines don't hide the semicolons" {
 
 test "a missing column is named, whatever the separator" {
   text = header.replace(",", each(",", ";", "\t", "|"))
-  column = each(columns)
+  column = each(header.trim().split(',').list())
   expect parse(text.replace(column, "other"), market) fails BadRow {
     line: 1,
     problem: "the header has no column \"{column}\"",
