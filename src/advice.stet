@@ -8,6 +8,7 @@ import ./prices { Prices }
 import ./products { Product }
 import ./search { Limit, best_paying, highest_limit, lowest_meeting }
 
+// The prices and the shortfall are for one unit.
 pub type Advice =
   | charge(price: Rupiah)
   | out_of_reach(best: Rupiah, shortfall: Int, limit: Limit?)

@@ -18,8 +18,8 @@ pub type Comparison {
   pub readonly dips: List<Dip>,
 }
 
-// `price` is for a whole order.
-pub data Disagreement { price: Total, old_payout: Int, our_payout: Int }
+// The two payouts for one order.
+pub data Disagreement { total: Total, old_payout: Int, our_payout: Int }
 
 // The prices whose payouts are behind the report's figures, apart from the old price.
 pub spec fn Comparison.shows_payout_at(self, price: Rupiah) -> Bool {
@@ -157,28 +157,28 @@ fn confirm_orders(listing: Listing, prices: [Rupiah]) {
   }
 }
 
-fn confirm(terms: Terms, prices: [Total]) {
-  // It returns only if the old routine was asked about these very prices, and agreed at each.
+fn confirm(terms: Terms, totals: [Total]) {
+  // It returns only if the old routine was asked about these very totals, and agreed at each.
   claim if succeeds {
     any Legacy.payouts(asked_terms, asked) returned payouts {
       asked_terms == terms
-        and asked.size == prices.size
-        and every at, price in prices { asked[at] == price and payouts[at] == terms.payout(price) }
+        and asked.size == totals.size
+        and every at, total in totals { asked[at] == total and payouts[at] == terms.payout(total) }
     }
   }
 
   // It never refuses figures that agree.
   claim if fails {
     any Legacy.payouts(_, _) returned payouts {
-      any at, price in prices { payouts.get(at) != terms.payout(price) }
+      any at, total in totals { payouts.get(at) != terms.payout(total) }
     }
   }
 
-  old_payouts = Legacy.payouts(terms, prices.map(price => Int(price)))
-  for at, price in prices {
-    our_payout = terms.payout(price)
+  old_payouts = Legacy.payouts(terms, totals.map(total => Int(total)))
+  for at, total in totals {
+    our_payout = terms.payout(total)
     if old_payouts[at] != our_payout {
-      fail Disagreement { price, old_payout: old_payouts[at], our_payout }
+      fail Disagreement { total, old_payout: old_payouts[at], our_payout }
     }
   }
 }

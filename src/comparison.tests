@@ -5,7 +5,7 @@ test "the old price and its payout come from Python" {
   compared = Comparison(market, kopi(target: 88_000, ceiling: 150_000), 1)
   expect compared.old_price == 101_200 and compared.old_order == Order { units: 1, payout: 93_104 }
   expect compared.advice == :charge(92_700)
-  expect Legacy.payouts.calls[0].args.prices == [92_700, 92_600, 99_900, 100_000]
+  expect Legacy.payouts.calls[0].args.totals == [92_700, 92_600, 99_900, 100_000]
 }
 
 test "there's no advice if the old routine differs by a rupiah at any key price" {
@@ -23,7 +23,7 @@ test "the price just under a suggestion is confirmed, even if it's the minimum" 
   from_1_000 = Marketplace { ..market, min_price: 1_000 }
   Legacy.payouts.answer_next([1_045, 1_000])
   expect Comparison(from_1_000, kopi(target: 1_000, ceiling: 5_000), 1) fails Disagreement {
-    price: 1_000,
+    total: 1_000,
     old_payout: 1_000,
     our_payout: 950,
   }
@@ -31,13 +31,13 @@ test "the price just under a suggestion is confirmed, even if it's the minimum" 
 
 test "no price under the minimum is asked about" {
   expect Comparison(market, kopi(target: 1, ceiling: 5_000), 1).advice == :charge(1_000)
-  expect Legacy.payouts.calls[0].args.prices == [1_000]
+  expect Legacy.payouts.calls[0].args.totals == [1_000]
 }
 
 test "a shortfall is confirmed too" {
   Legacy.payouts.answer_next([47_499])
   expect Comparison(market, kopi(target: 88_000, ceiling: 50_000), 1) fails Disagreement {
-    price: 50_000,
+    total: 50_000,
     old_payout: 47_499,
     our_payout: 47_500,
   }
@@ -52,7 +52,7 @@ const up_to_three = Product {
 
 test "the old price's worst order is picked from the old routine's payouts" {
   expect old_worst_order(up_to_three.listing, 80_500) == Order { units: 2, payout: 131_696 }
-  expect Legacy.payouts.calls[0].args.prices == [80_500, 161_000, 241_500]
+  expect Legacy.payouts.calls[0].args.totals == [80_500, 161_000, 241_500]
 
   // Two units and three both leave Rp4 each, once that's rounded down.
   Legacy.payouts.answer_next([5, 9, 12])
@@ -61,7 +61,7 @@ test "the old price's worst order is picked from the old routine's payouts" {
 
 test "there's no advice if the old routine differs on any size of order, worst or not" {
   expect Comparison(market, up_to_three, 1).advice == :charge(85_600)
-  prices = copy Legacy.payouts.calls[0].args.prices
+  prices = copy Legacy.payouts.calls[0].args.totals
   wrong_units = each(1..=3)
   for units in 1..=wrong_units {
     var payouts = prices.map(price => coffee.payout(price * units))
@@ -69,18 +69,18 @@ test "there's no advice if the old routine differs on any size of order, worst o
     Legacy.payouts.answer_next(payouts)
   }
 
-  expect Comparison(market, up_to_three, 1) fails Disagreement { price: 85_600 * wrong_units, .. }
+  expect Comparison(market, up_to_three, 1) fails Disagreement { total: 85_600 * wrong_units, .. }
 }
 
 test "the price that a limit would give is confirmed too" {
   advised = Comparison(market, Product { ..up_to_three, ceiling: 80_000 }, 1).advice
   expect advised is :out_of_reach(_, _, some(limit)) and limit.price == 77_700
-  expect Legacy.payouts.calls[0].args.prices.has(77_700)
+  expect Legacy.payouts.calls[0].args.totals.has(77_700)
 }
 
 test "the tag price is confirmed for each size of order" {
   expect Comparison(market, up_to_three, 1, ending("9900")).tag_price == 89_900
-  prices = copy Legacy.payouts.calls[0].args.prices
+  prices = copy Legacy.payouts.calls[0].args.totals
   wrong_units = each(1..=3)
   for units in 1..=wrong_units {
     Legacy.payouts.answer_next(prices.map(price => {
@@ -89,7 +89,7 @@ test "the tag price is confirmed for each size of order" {
   }
 
   expect Comparison(market, up_to_three, 1, ending("9900")) fails Disagreement {
-    price: 89_900 * wrong_units,
+    total: 89_900 * wrong_units,
     ..,
   }
 }

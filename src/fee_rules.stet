@@ -1,5 +1,5 @@
 // The fee rules as README.md words them, and a proof that `Terms.payout` follows them at every
-// price. The other claims all call `Terms.payout`, so none of them could notice a slip in it.
+// total. The other claims all call `Terms.payout`, so none of them could notice a slip in it.
 // Nothing here may share a helper or a constant with it.
 part of fees
 
@@ -25,22 +25,22 @@ spec fn falls_in(amount: Int, fee: Fee, at: Size) -> Bool {
 }
 
 // The steps of working out one fee.
-pub spec data Charge { band_at: Size, share: Int, total: Int }
+pub spec data Charge { band_at: Size, share: Int, amount: Int }
 
 spec fn is_charge(charge: Charge, fee: Fee, paid: Int) -> Bool {
   if not falls_in(paid, fee, charge.band_at) { return false }
   band = fee.bands[charge.band_at]
   is_share(charge.share, band.percent, paid, fee.rounding)
-    and charge.total == capped(charge.share, band.cap) + band.flat
+    and charge.amount == capped(charge.share, band.cap) + band.flat
 }
 
-// The steps of working out what the buyer pays.
-pub spec data Sale { price: Total, share: Int, paid: Total }
+// The steps of working out what the buyer pays for an order.
+pub spec data Sale { total: Total, share: Int, paid: Total }
 
 spec fn is_sale(sale: Sale, voucher: Voucher) -> Bool {
-  if sale.price < voucher.min_spend { return sale.paid == sale.price }
-  discount = min(capped(sale.share, voucher.cap) + voucher.flat, sale.price)
-  is_share(sale.share, voucher.percent, sale.price, :down) and sale.paid == sale.price - discount
+  if sale.total < voucher.min_spend { return sale.paid == sale.total }
+  discount = min(capped(sale.share, voucher.cap) + voucher.flat, sale.total)
+  is_share(sale.share, voucher.percent, sale.total, :down) and sale.paid == sale.total - discount
 }
 
 pub proof fn payout_follows_the_rules(
@@ -52,5 +52,5 @@ pub proof fn payout_follows_the_rules(
   require is_sale(sale, terms.voucher)
   require is_charge(commission, terms.commission, sale.paid)
   require is_charge(shipping, terms.shipping, sale.paid)
-  claim terms.payout(sale.price) == sale.paid - commission.total - shipping.total
+  claim terms.payout(sale.total) == sale.paid - commission.amount - shipping.amount
 }

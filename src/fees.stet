@@ -1,5 +1,8 @@
-// What comes off a listing price. The old Python routine decides what a payout is. This module
+// What comes off an order's total. The old Python routine decides what a payout is. This module
 // mirrors its arithmetic, so that the search can be proved to miss nothing.
+//
+// Throughout the program, a *price* is for one unit, and a *total* is a price times an order's
+// units. All that's worked out in this module is for a whole order.
 part fee_rules
 
 import json { Json }
@@ -9,7 +12,7 @@ pub const max_rupiah = 1_000_000_000_000
 pub const most_units = 100
 
 pub type Rupiah = Int where 0 <= it <= max_rupiah
-pub type Total = Int where 0 <= it <= max_rupiah * most_units  // the price of a whole sale
+pub type Total = Int where 0 <= it <= max_rupiah * most_units  // for a whole order
 pub type Hundredths = Decimal(2)
 pub type Percent = Hundredths where 0 <= it <= 100
 
@@ -32,7 +35,7 @@ pub data Fee { bands: List<Band>, rounding: Rounding = :nearest }
     every i in 1..bands.size { bands[i - 1].start < bands[i].start },
     "each band has to start above the one before"
 
-// A discount that the merchant pays for, on listing prices of `min_spend` or more.
+// A discount that the merchant pays for, on an order whose total is `min_spend` or more.
 pub data Voucher {
   min_spend: Rupiah = 0,
   percent: Percent = 0,
@@ -46,7 +49,7 @@ pub Voucher is Json
 pub const no_fee = Fee { bands: [Band {}] }
 pub const no_voucher = Voucher {}
 
-// All that's deducted from the price of one product.
+// All that's deducted from an order's total.
 pub data Terms { commission: Fee, shipping: Fee = no_fee, voucher: Voucher = no_voucher }
   where rates_leave_a_share(commission, shipping)
 
@@ -59,10 +62,10 @@ fn percent_of(amount: Total, percent: Percent, rounding: Rounding, cap: Rupiah?)
   if cap is some(most) { min(share, most) } else { share }
 }
 
-// What the buyer pays for a product that's listed at this price.
-fn Voucher.paid(self, price: Total) -> Total {
-  if price < @min_spend { return price }
-  max(price - percent_of(price, @percent, :down, @cap) - @flat, 0)
+// What the buyer pays for an order with this total.
+fn Voucher.paid(self, total: Total) -> Total {
+  if total < @min_spend { return total }
+  max(total - percent_of(total, @percent, :down, @cap) - @flat, 0)
 }
 
 fn Fee.band_index(self, paid: Total) -> Size {
@@ -78,26 +81,26 @@ fn Terms.after_fees(self, paid: Total) -> Int {
   paid - @commission.charge(paid) - @shipping.charge(paid)
 }
 
-// What the merchant keeps from one sale. Flat fees can make it negative.
-pub fn Terms.payout(self, price: Total) -> Int {
+// What the merchant keeps from an order with this total. Flat fees can make it negative.
+pub fn Terms.payout(self, total: Total) -> Int {
   claim never panics
-  claim result <= price
+  claim result <= total
 
-  @after_fees(@voucher.paid(price))
+  @after_fees(@voucher.paid(total))
 }
 
-// The most that rounding alone can take from a payout as the price rises. It happens when both fees
-// go up by a rupiah at the same price.
+// The most that rounding alone can take from a payout as the total rises. It happens when both fees
+// go up by a rupiah at the same total.
 pub const rounding_loss = 1
 
-// No price from `low` to `high` leaves more than `loss` below what a cheaper one of them does.
+// No total from `low` to `high` leaves more than `loss` below what a cheaper one of them does.
 pub spec fn Terms.falls_at_most(self, low: Total, high: Total, loss: Int) -> Bool {
   every cheaper in low..=high {
     every dearer in cheaper..=high { @payout(dearer) >= @payout(cheaper) - loss }
   }
 }
 
-// A limit on how far the payout can fall as the price rises from `low` to `high`, which is what
+// A limit on how far the payout can fall as the total rises from `low` to `high`, which is what
 // lets a search skip prices. It's none if the voucher or another band starts on the way.
 pub fn Terms.max_fall(self, low: Total, high: Total) -> Int? {
   claim if result is some(fall) {
@@ -116,7 +119,7 @@ pub fn Terms.max_fall(self, low: Total, high: Total) -> Int? {
     every dearer in cheaper..=high { @payout(dearer) >= @payout(cheaper) - fall }
   } by {
     paid_never_falls(@voucher, low, cheaper)     // The buyer pays at least `least`,
-    paid_never_falls(@voucher, cheaper, dearer)  // no less at the dearer price,
+    paid_never_falls(@voucher, cheaper, dearer)  // no less at the dearer total,
     paid_never_falls(@voucher, dearer, high)     // and no more than `most` there.
     only_rounding_loses(self, least, @voucher.paid(cheaper), @voucher.paid(dearer), most)
     one_fee_loses_nothing(self, least, @voucher.paid(cheaper), @voucher.paid(dearer), most)
@@ -137,7 +140,7 @@ fn Terms.is_same_bands(self, paid: Total, other: Total) -> Bool {
     and @shipping.band_index(paid) == @shipping.band_index(other)
 }
 
-// Away from the voucher's start, the buyer never pays less at a higher price.
+// Away from the voucher's start, the buyer never pays less at a higher total.
 proof fn paid_never_falls(voucher: Voucher, low: Total, high: Total) {
   require low <= high, not (low < voucher.min_spend <= high)
   claim voucher.paid(low) <= voucher.paid(high)

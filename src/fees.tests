@@ -5,17 +5,17 @@ import ./samples { Sample, cliff, two_tenths }
 expect cliff.payout(99_999) == 94_999 and cliff.payout(100_000) == 92_000
 expect two_tenths.payout(10) == 8 and two_tenths.payout(11) == 7
 
-test "the payout is the old routine's at every small price" (sample: Sample) {
+test "the payout is the old routine's at every small total" (sample: Sample) {
   terms = sample.terms()
-  prices = List.filled_by(700, price => price)
-  expect prices.map(price => terms.payout(price)) == Legacy.payouts(terms, prices)
+  totals = List.filled_by(700, total => total)
+  expect totals.map(total => terms.payout(total)) == Legacy.payouts(terms, totals)
 }
 
 test "the payout is the old routine's for amounts of any size" (
   bands: [Band; 2],
   rounding: Rounding,
   voucher: Voucher,
-  price: Rupiah,
+  total: Rupiah,
 ) {
   commission = Fee {
     bands: [Band { ..bands[0], start: 0 }, Band { ..bands[1], start: max(bands[1].start, 1) }],
@@ -24,30 +24,30 @@ test "the payout is the old routine's for amounts of any size" (
 
   if not rates_leave_a_share(commission, no_fee) { return }
   terms = Terms { commission, voucher }
-  prices: List<Int> = [price, max_rupiah - price, voucher.min_spend, bands[1].start]
-  expect prices.map(listed => terms.payout(listed)) == Legacy.payouts(terms, prices)
+  totals: List<Int> = [total, max_rupiah - total, voucher.min_spend, bands[1].start]
+  expect totals.map(listed => terms.payout(listed)) == Legacy.payouts(terms, totals)
 }
 
-fn expect_agreement(terms: Terms, prices: [Int]) {
-  old_payouts = Legacy.payouts(terms, prices)
-  for at, price in prices {
-    expect (price, terms.payout(price)) == (price, old_payouts[at])
+fn expect_agreement(terms: Terms, totals: [Int]) {
+  old_payouts = Legacy.payouts(terms, totals)
+  for at, total in totals {
+    expect (total, terms.payout(total)) == (total, old_payouts[at])
   }
 }
 
-// Prices from 0 to the largest amount, each about one part in `parts` above the one before.
+// Totals from 0 to the largest amount, each about one part in `parts` above the one before.
 // Generated numbers lean toward the ends of their range, and would leave out the millions between.
 fn ladder(parts: Int) -> List<Int> {
-  var prices = List<Int>(), price = 0
-  while price < max_rupiah {
-    prices.push(price)
-    price += price / parts + 1
+  var totals = List<Int>(), total = 0
+  while total < max_rupiah {
+    totals.push(total)
+    total += total / parts + 1
   }
 
-  prices + [max_rupiah]
+  totals + [max_rupiah]
 }
 
-// The prices on both sides of where the voucher starts, and of where the buyer reaches each band.
+// The totals on both sides of where the voucher starts, and of where the buyer reaches each band.
 fn edges(terms: Terms) -> List<Int> {
   voucher = terms.voucher
   var starts: List<Int> = [voucher.min_spend]
@@ -61,10 +61,10 @@ fn edges(terms: Terms) -> List<Int> {
     starts.extend([band.start, low])
   }
 
-  starts.flat_map(start => [start - 1, start, start + 1]).filter(price => 0 <= price <= max_rupiah)
+  starts.flat_map(start => [start - 1, start, start + 1]).filter(total => 0 <= total <= max_rupiah)
 }
 
-test "the payout is the old routine's at prices 0.1% apart, when everything is deducted" {
+test "the payout is the old routine's at totals 0.1% apart, when everything is deducted" {
   rounding = each(Rounding.all)
   terms = Terms {
     commission: Fee { bands: [Band { percent: 6.25, flat: 1_250 }], rounding },

@@ -17,9 +17,9 @@ def _voucher(voucher: Voucher) -> seller_pricing.Voucher:
     return seller_pricing.Voucher(voucher.min_spend, voucher.percent, voucher.cap, voucher.flat)
 
 
-def payouts(terms: Terms, prices: list[int]) -> list[int]:
+def payouts(terms: Terms, totals: list[int]) -> list[int]:
     deductions = _fee(terms.commission), _fee(terms.shipping), _voucher(terms.voucher)
-    return [seller_pricing.payout(price, *deductions) for price in prices]
+    return [seller_pricing.payout(total, *deductions) for total in totals]
 
 
 def suggest_price(target: int, markup_percent: Decimal, price_step: int, min_price: int) -> int:

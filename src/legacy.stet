@@ -2,10 +2,11 @@
 import ./fees { Hundredths, Rupiah, Terms }
 
 pub port Legacy {
-  // The payout at each of these listing prices, in the same order.
-  payouts(terms: Terms, prices: [Int]) readonly -> List<Int>
-    guarded claim result.size == prices.size
+  // The payout for an order of each of these totals. The old module calls a total a price.
+  payouts(terms: Terms, totals: [Int]) readonly -> List<Int>
+    guarded claim result.size == totals.size
 
+  // The old price for one unit.
   suggest_price(
     target: Rupiah,
     markup_percent: Hundredths,

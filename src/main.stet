@@ -66,7 +66,7 @@ fn compare(
 
   Comparison(market, product, ignored_loss, ending) catch e {
     fail Failure.not_confirmed(
-      "{product.name}: at a price of {e.price} the old routine pays {e.old_payout}, "
+      "{product.name}: at a price of {e.total} the old routine pays {e.old_payout}, "
         + "but the search expected {e.our_payout}, so there's no report"
     )
   }

@@ -72,9 +72,10 @@ pub fn Listing.leaves(self, price: Rupiah) -> Int {
   @worst_order(price).per_unit()
 }
 
-// The three tests below let a search skip the prices from `low` to `high`. Each is false when it
-// can't tell. They bound each size of order separately, so that the rounding of one that's far from
-// the worst can't make a search try every price.
+// `stays_below`, `stays_at_least` and `is_steady` let a search skip the prices from `low` to
+// `high`. Each is false when it can't tell. They bound each size of order separately, so that the
+// rounding of one that's far from the worst can't make a search try every price. Their `amount` and
+// `loss` are for one unit, and a `fall` is for a whole order.
 
 // Each price leaves less than `amount`. One size of order is enough to show that.
 pub fn Listing.stays_below(self, low: Rupiah, high: Rupiah, amount: Int) -> Bool {
@@ -142,6 +143,9 @@ pub fn Listing.is_steady(self, low: Rupiah, high: Rupiah, loss: Rupiah) -> Bool 
     }
 
     fall = @terms.max_fall(low * units, high * units) else return false
+
+    // Each unit loses no more than the whole order does, so it's safe to compare the two. It may
+    // lose as much, since Rp1 off the order can take Rp1 off each unit once that's rounded down.
     if fall > loss { return false }
   }
 
