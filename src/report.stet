@@ -14,25 +14,14 @@ fn rupiah(amount: Int) -> Text {
   if amount < 0 { "-Rp{grouped(-amount)}" } else { "Rp{grouped(amount)}" }
 }
 
-fn against_target(payout: Int, target: Int) -> Text {
-  if payout == target { return "on target" }
-  "{rupiah((payout - target).abs())} {if payout < target { "short" } else { "over" }}"
+fn against_target(left: Int, target: Int) -> Text {
+  if left == target { return "on target" }
+  "{rupiah((left - target).abs())} {if left < target { "short" } else { "over" }}"
 }
 
 fn against_old_price(price: Int, old_price: Int) -> Text {
   if price == old_price { return "same price" }
   "charge {rupiah((price - old_price).abs())} {if price < old_price { "less" } else { "more" }}"
-}
-
-fn price_row(
-  compared: Comparison,
-  label: Str,
-  price: Int,
-  payout: Int,
-  notes: [Text],
-) -> List<Text> {
-  remarks = [against_target(payout, compared.product.target)] + notes
-  ["  {label}", rupiah(price), "leaves", rupiah(payout), remarks.join("; ")]
 }
 
 fn old_price_warnings(compared: Comparison) -> List<Text> {
@@ -48,39 +37,43 @@ fn old_price_warnings(compared: Comparison) -> List<Text> {
   warnings
 }
 
-fn suggestion_row(compared: Comparison, label: Str, price: Rupiah) -> List<Text> {
-  change = against_old_price(price, compared.old_price)
-  price_row(compared, label, price, compared.product.listing.leaves(price), [change])
+// One of the prices in a product's section, with its worst order.
+data ShownPrice { label: Text, price: Int, order: Order, notes: List<Text> }
+
+fn suggestion(compared: Comparison, label: Str, price: Rupiah) -> ShownPrice {
+  order = compared.product.listing.worst_order(price)
+  ShownPrice { label, price, order, notes: [against_old_price(price, compared.old_price)] }
 }
 
-fn price_table(compared: Comparison) -> Text {
-  warnings = old_price_warnings(compared)
-  var rows: List<List<Text>> = [
-    price_row(compared, "Old price", compared.old_price, compared.old_order.per_unit(), warnings),
+fn shown_prices(compared: Comparison) -> List<ShownPrice> {
+  notes = old_price_warnings(compared)
+  var prices: List<ShownPrice> = [
+    ShownPrice { label: "Old", price: compared.old_price, order: compared.old_order, notes },
   ]
-  if compared.advice is :charge(price) { rows.push(suggestion_row(compared, "New price", price)) }
-  if compared.tag_price is some(tag) { rows.push(suggestion_row(compared, "Tag price", tag)) }
+  if compared.advice is :charge(price) { prices.push(suggestion(compared, "New", price)) }
+  if compared.tag_price is some(tag) { prices.push(suggestion(compared, "Tag", tag)) }
+  prices
+}
 
+fn price_row(shown: ShownPrice, target: Int) -> List<Text> {
+  left = shown.order.per_unit()
+  remarks = [against_target(left, target)] + shown.notes
+  ["  {shown.label} price", rupiah(shown.price), "leaves", rupiah(left), remarks.join("; ")]
+}
+
+fn price_table(prices: [ShownPrice], target: Int) -> Text {
+  rows = prices.map(shown => price_row(shown, target))
   unicode.format_table(rows, [:left, :right, :left, :right])
 }
 
-fn worst_order_line(which_price: Str, order: Order) -> Text {
-  units = order.units.with_noun("unit leaves", "units leave")
-  "  Worst order at the {which_price} price: {units} {rupiah(order.payout)}\n"
+fn worst_order_line(shown: ShownPrice) -> Text {
+  units = shown.order.units.with_noun("unit leaves", "units leave")
+  "  Worst order at the {shown.label.lower_ascii()} price: {units} {rupiah(shown.order.payout)}\n"
 }
 
-fn worst_order_lines(compared: Comparison) -> Text {
-  if compared.product.listing.max_units == 1 { return "" }
-  var text = worst_order_line("old", compared.old_order)
-  if compared.advice is :charge(price) {
-    text.add(worst_order_line("new", compared.product.listing.worst_order(price)))
-  }
-
-  if compared.tag_price is some(tag) {
-    text.add(worst_order_line("tag", compared.product.listing.worst_order(tag)))
-  }
-
-  text
+fn worst_order_lines(prices: [ShownPrice], listing: Listing) -> Text {
+  if listing.max_units == 1 { return "" }
+  prices.map(worst_order_line).join("")
 }
 
 fn shortfall_line(compared: Comparison) -> Text {
@@ -125,10 +118,11 @@ fn section(compared: Comparison) -> Text {
   }
 
   name = printf.replace_control_chars(compared.product.name)
+  prices = shown_prices(compared)
   "{name}: target {rupiah(compared.product.target)}, ceiling {rupiah(compared.product.ceiling)}"
     + "{order_sizes(compared.product.listing)}\n"
-    + price_table(compared)
-    + worst_order_lines(compared)
+    + price_table(prices, compared.product.target)
+    + worst_order_lines(prices, compared.product.listing)
     + shortfall_line(compared)
     + limit_line(compared)
     + compared.dips.map(dip => dip_line(compared, dip)).join("")
