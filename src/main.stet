@@ -90,8 +90,8 @@ fn run(options: Options) {
   }
 
   // Its warnings are those from reading the products.
-  claim before report.write(_, _, warned_of) {
-    any read_products(_, _) returned catalog { warned_of == catalog }
+  claim before report.write(_, _, warnings) {
+    any read_products(_, _) returned catalog { warnings == catalog.warnings }
   }
 
   // That report is what's printed, and nothing is if the input is bad or the old routine disagrees.
@@ -113,7 +113,7 @@ fn run(options: Options) {
     comparisons.push(compare(market, product, ignored_loss, options.ending))
   }
 
-  text = report.write(comparisons, ignored_loss, catalog)
+  text = report.write(comparisons, ignored_loss, catalog.warnings)
   io.with_stdout(add => add(text)) catch e {
     fail Failure.output_lost("the report is incomplete: {e}")
   }

@@ -3,7 +3,7 @@ import ./columns { Column, Header, Row, find_separator }
 import ./fees { Rupiah, Terms, max_rupiah, most_units, no_fee, no_voucher, rates_leave_a_share }
 import ./marketplace { Marketplace }
 import ./orders { Listing, Units }
-import ./products { Catalog, Product }
+import ./products { Catalog, Product, Warnings }
 import ./rows { BadRow, Sheet }
 import ./spaces { has_plain_space_at_an_end, trimmed }
 
@@ -19,7 +19,8 @@ pub fn parse(text: Str, market: Marketplace) -> Catalog {
     if rows.is_multiline() { multiline_starts.push(rows.line()) }
   }
 
-  Catalog { products, ignored_titles: header.ignored_titles, multiline_starts }
+  warnings = Warnings { ignored_titles: header.ignored_titles, multiline_starts }
+  Catalog { products, warnings }
 }
 
 fn product(row: Row, market: Marketplace) -> Product {

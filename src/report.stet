@@ -5,7 +5,7 @@ import ./comparison { Comparison }
 import ./dips { Dip }
 import ./fees { Rupiah, Terms }
 import ./orders { Listing, Order }
-import ./products { Catalog }
+import ./products { Warnings }
 
 // Indonesia marks thousands with a point, as in Rp1.250.
 fn grouped(number: Int) -> Text { number.with_commas().replace(",", ".") }
@@ -152,11 +152,11 @@ fn multiline_rows_line(starts: [Int]) -> Text {
     + "The first starts on line {first}, so check its quotes.\n"
 }
 
-pub fn write(comparisons: [Comparison], ignored_loss: Int, catalog: Catalog) -> Text {
+pub fn write(comparisons: [Comparison], ignored_loss: Int, warnings: Warnings) -> Text {
   sections = comparisons.map(compared => section(compared))
   (sections + [summary(comparisons, ignored_loss)]).join("\n")
-    + ignored_columns_line(catalog.ignored_titles)
-    + multiline_rows_line(catalog.multiline_starts)
+    + ignored_columns_line(warnings.ignored_titles)
+    + multiline_rows_line(warnings.multiline_starts)
 }
 
 expect rupiah(0) == "Rp0" and rupiah(1_234_567) == "Rp1.234.567" and rupiah(-1_250) == "-Rp1.250"
