@@ -9,6 +9,12 @@ import ./marketplace { Marketplace }
 import ./orders { Listing, Order, Units, is_worse }
 import ./products { Product }
 
+// What the merchant asks to see for every product.
+pub data Request {
+  ignored_loss: Rupiah,  // dips that lose no more than this for each unit are left out
+  ending: Ending?,       // for a tag price
+}
+
 pub type Comparison {
   pub readonly product: Product,
   pub readonly old_price: Int,
@@ -36,18 +42,21 @@ spec fn is_just_under(market: Marketplace, product: Product, advised: Advice, pr
     and is_permitted(market, product, price)
 }
 
-pub fn Comparison.new(
+// It has this product's proved advice, and the tag price and the dips that were asked for.
+pub spec fn Comparison.is_about(
+  self,
   market: Marketplace,
   product: Product,
-  ignored_loss: Rupiah,
-  ending: Ending? = none,
-) -> Comparison {
-  claim if succeeds {
-    result.product == product
-      and result.advice == advise(market, product)
-      and result.tag_price == tag_price(market, product, ending)
-      and result.dips == dips_to_mark(market, product, ignored_loss)
-  }
+  request: Request,
+) -> Bool {
+  @product == product
+    and @advice == advise(market, product)
+    and @tag_price == tag_price(market, product, request.ending)
+    and @dips == dips_to_mark(market, product, request.ignored_loss)
+}
+
+pub fn Comparison.new(market: Marketplace, product: Product, request: Request) -> Comparison {
+  claim if succeeds { result.is_about(market, product, request) }
 
   // The old routine has confirmed every order at each price that's shown, and just under a
   // suggestion.
@@ -77,8 +86,8 @@ pub fn Comparison.new(
   }
 
   advised = advise(market, product)
-  tag = tag_price(market, product, ending)
-  marked = dips_to_mark(market, product, ignored_loss)
+  tag = tag_price(market, product, request.ending)
+  marked = dips_to_mark(market, product, request.ignored_loss)
   confirm_orders(product.listing, key_prices(market, advised, tag, marked))
 
   old_price =

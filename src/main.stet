@@ -2,10 +2,9 @@
 import cli
 import io
 import system
-import ./advice { advise, dips_to_mark, tag_price }
-import ./comparison { Comparison }
+import ./comparison { Comparison, Request }
 import ./endings { Ending }
-import ./fees { Rupiah, rounding_loss }
+import ./fees { rounding_loss }
 import ./marketplace { Marketplace }
 import ./products { Catalog, Product }
 import ./products_file
@@ -41,30 +40,10 @@ fn read_products(file: cli.File, market: Marketplace) -> Catalog {
   products_file.parse(text, market) catch e { fail Failure.bad_input("{file}: {e}") }
 }
 
-// `compared` has this product's proved advice and tag price, and its dips that lose more than
-// `ignored_loss`.
-spec fn is_about(
-  compared: Comparison,
-  market: Marketplace,
-  product: Product,
-  ignored_loss: Rupiah,
-  ending: Ending?,
-) -> Bool {
-  compared.product == product
-    and compared.advice == advise(market, product)
-    and compared.tag_price == tag_price(market, product, ending)
-    and compared.dips == dips_to_mark(market, product, ignored_loss)
-}
+fn compare(market: Marketplace, product: Product, request: Request) -> Comparison {
+  claim if succeeds { result.is_about(market, product, request) }
 
-fn compare(
-  market: Marketplace,
-  product: Product,
-  ignored_loss: Rupiah,
-  ending: Ending?,
-) -> Comparison {
-  claim if succeeds { is_about(result, market, product, ignored_loss, ending) }
-
-  Comparison(market, product, ignored_loss, ending) catch e {
+  Comparison(market, product, request) catch e {
     fail Failure.not_confirmed(
       "{product.name}: at a price of {e.total} the old routine pays {e.old_payout}, "
         + "but the search expected {e.our_payout}, so there's no report"
@@ -83,7 +62,10 @@ fn run(options: Options) {
     any read_marketplace(_) returned market {
       any read_products(_, _) returned catalog {
         comparisons.size == catalog.products.size and every at, product in catalog.products {
-          is_about(comparisons[at], market, product, ignored_loss, options.ending)
+          comparisons[at].is_about(market, product, Request {
+            ignored_loss,
+            ending: options.ending,
+          })
         }
       }
     }
@@ -102,18 +84,22 @@ fn run(options: Options) {
   claim before io.with_stdout(_) { report.write returned _ }
 
   market = read_marketplace(options.marketplace)
-  ignored_loss: Rupiah = if options.all_dips { 0 } else { rounding_loss }
-  var comparisons = List<Comparison>()
   catalog = read_products(options.products, market)
-  for done, product in catalog.products {
-    invariant comparisons.size == done and every at in 0..done {
-      is_about(comparisons[at], market, catalog.products[at], ignored_loss, options.ending)
-    }
-
-    comparisons.push(compare(market, product, ignored_loss, options.ending))
+  request = Request {
+    ignored_loss: if options.all_dips { 0 } else { rounding_loss },
+    ending: options.ending,
   }
 
-  text = report.write(comparisons, ignored_loss, catalog.warnings)
+  var comparisons = List<Comparison>()
+  for done, product in catalog.products {
+    invariant comparisons.size == done and every at in 0..done {
+      comparisons[at].is_about(market, catalog.products[at], request)
+    }
+
+    comparisons.push(compare(market, product, request))
+  }
+
+  text = report.write(comparisons, request.ignored_loss, catalog.warnings)
   io.with_stdout(add => add(text)) catch e {
     fail Failure.output_lost("the report is incomplete: {e}")
   }

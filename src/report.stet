@@ -128,7 +128,7 @@ fn section(compared: Comparison) -> Text {
     + compared.dips.map(dip => dip_line(compared, dip)).join("")
 }
 
-fn summary(comparisons: [Comparison], ignored_loss: Int) -> Text {
+fn summary(comparisons: [Comparison], ignored_loss: Rupiah) -> Text {
   priced = comparisons.count(compared => compared.advice is :charge(_))
   missed = comparisons.count(compared => compared.old_order.per_unit() < compared.product.target)
   var text = "Products priced: {grouped(priced)} of {grouped(comparisons.size)}. "
@@ -152,7 +152,7 @@ fn multiline_rows_line(starts: [Int]) -> Text {
     + "The first starts on line {first}, so check its quotes.\n"
 }
 
-pub fn write(comparisons: [Comparison], ignored_loss: Int, warnings: Warnings) -> Text {
+pub fn write(comparisons: [Comparison], ignored_loss: Rupiah, warnings: Warnings) -> Text {
   sections = comparisons.map(compared => section(compared))
   (sections + [summary(comparisons, ignored_loss)]).join("\n")
     + ignored_columns_line(warnings.ignored_titles)
