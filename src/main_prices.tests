@@ -4,7 +4,7 @@ import ./main { keeps }
 import ./sheets { header }
 
 // Both fees round up at 1, 11, 21 and so on.
-const two_tenths =
+const two_tenths_market =
   `{"markup_percent": 25, "commission": {"a": FEE}, "shipping": {"b": FEE}}`.replace(
     "FEE",
     `{"rounding": "up", "bands": [{"percent": 10}]}`,
@@ -46,7 +46,7 @@ test "an impossible target gets its shortfall and no price" {
 }
 
 test "--all-dips lists what rounding loses" {
-  expect keeps("{header}\nJarum,8,20,a,b,", two_tenths, ["--all-dips"]).report() == """
+  expect keeps("{header}\nJarum,8,20,a,b,", two_tenths_market, ["--all-dips"]).report() == """
     Jarum: target Rp8, ceiling Rp20
       Old price  Rp10  leaves  Rp8  on target
       New price  Rp10  leaves  Rp8  on target; same price
@@ -87,7 +87,7 @@ test "an old price is warned of from a dip's first price to its last, and not be
 }
 
 test "an old price that's just at the ceiling isn't above it" {
-  report = keeps("{header}\nJarum,8,10,a,b,", two_tenths).report()
+  report = keeps("{header}\nJarum,8,10,a,b,", two_tenths_market).report()
   expect report.lines()[1] == "  Old price  Rp10  leaves  Rp8  on target"
 }
 
@@ -101,6 +101,6 @@ test "the largest markup gives an exact old price, and a larger one is refused" 
 
 test "nothing is suggested if the old routine disagrees" {
   Legacy.payouts.answer_next([7, 7])
-  message = keeps("{header}\nJarum,8,20,a,b,", two_tenths).error(1)
+  message = keeps("{header}\nJarum,8,20,a,b,", two_tenths_market).error(1)
   expect message.starts_with("keeps: Jarum: at a price of 10 the old routine pays 7,")
 }

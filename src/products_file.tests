@@ -1,12 +1,12 @@
 import csv
 import ./fees { Band, Fee, Voucher }
-import ./samples { cliff, singly }
-import ./sheets { spaces }
+import ./samples { cliff, kopi, singly }
+import ./sheets { header, spaces }
 
 const free_shipping = Fee { bands: [Band { percent: 4 }] }
 const five_off = Voucher { flat: 5_000 }
 
-const market = Marketplace {
+const food_market = Marketplace {
   markup_percent: 15,
   commission: Map.of_pairs([("food", cliff.commission)]),
   shipping: Map.of_pairs([
@@ -16,32 +16,32 @@ const market = Marketplace {
   vouchers: Map.of_pairs([("FIVE", five_off)]),
 }
 
-const header = "name,target,ceiling,category,shipping,voucher\n"
-const kopi = Product { name: "Kopi", target: 85_000, ceiling: 99_000, listing: singly(cliff) }
+const plain_kopi = kopi(target: 85_000, ceiling: 99_000)
 
 test "a row's names are looked up, and shipping and voucher may be empty" {
   terms = Terms { ..cliff, shipping: free_shipping, voucher: five_off }
   expect parse(
-    "{header}Kopi,85000,99000,food,,\nKopi,85000,99000,food,free,FIVE\n",
-    market,
-  ).products == [kopi, Product { ..kopi, listing: singly(terms) }]
+    "{header}\nKopi,85000,99000,food,,\nKopi,85000,99000,food,free,FIVE\n",
+    food_market,
+  ).products == [plain_kopi, Product { ..plain_kopi, listing: singly(terms) }]
 }
 
 test "a spreadsheet's file is read" {
   text = "\u{feff}Name;Ceiling;Target;Category;Shipping;Voucher;SKU\r\n"
     + ";;;;;;\r\nKopi; 99000;85000;food; ;;7\r\n"
-  expect parse(text, market).products == [kopi]
+  expect parse(text, food_market).products == [plain_kopi]
 }
 
 test "a blank row is ignored, wherever it is and however many cells it has" {
-  var lines: List<Text> = [header.trim(), "Kopi,85000,99000,food,,", "Kopi,85000,99000,food,,"]
+  var lines: List<Text> = [header, "Kopi,85000,99000,food,,", "Kopi,85000,99000,food,,"]
   lines.insert(each(0..=3), each("", "  ", ",,", ",,,,,", " , ,,,,,,"))
-  expect parse(lines.join("\n").replace(",", each(",", ";")), market).products == [kopi, kopi]
+  expect parse(lines.join("\n").replace(",", each(",", ";")), food_market).products
+    == [plain_kopi, plain_kopi]
 }
 
 test "lines of spaces don't hide the semicolons" {
-  text = "  \n \n \n{header}  \n \nKopi,85000,99000,food,,\n \n"
-  expect parse(text.replace(",", ";"), market).products == [kopi]
+  text = "  \n \n \n{header}\n  \n \nKopi,85000,99000,food,,\n \n"
+  expect parse(text.replace(",", ";"), food_market).products == [plain_kopi]
 }
 
 data BlankLine { marks: List<(sheets.Gap, u8)>, end: sheets.Gap, has_cr: Bool }
@@ -58,71 +58,72 @@ test "any lines of spaces and separators above the header are ignored, but numbe
   for separator in sheets.separators {
     // A row of quoted empty cells is blank too, so the lines after it are still above the header.
     for above in [blank, "{blank}\"\"{separator}\"\"\n{blank}"] {
-      text = above + "{header}Kopi,85000,99000,food,,".replace(",", separator)
-      expect parse(text, market).products == [kopi]
+      text = above + "{header}\nKopi,85000,99000,food,,".replace(",", separator)
+      expect parse(text, food_market).products == [plain_kopi]
 
       line = above.count("\n") + 2
       problem = "the product has no name"
-      expect parse(text.replace("Kopi", ""), market) fails BadRow { line, problem }
+      expect parse(text.replace("Kopi", ""), food_market) fails BadRow { line, problem }
     }
   }
 }
 
 test "another separator is text if it's quoted, or below the header" {
-  expect parse("\";\"\n{header}", market) fails BadRow { line: 1, .. }
-  expect parse("{header};;;;;", market) fails BadRow { line: 2, .. }
+  expect parse("\";\"\n{header}\n", food_market) fails BadRow { line: 1, .. }
+  expect parse("{header}\n;;;;;", food_market) fails BadRow { line: 2, .. }
 }
 
 test "extra columns are ignored, even if they share a name" {
-  expect parse("note,{header.trim()},Note,,\na,Kopi,85000,99000,food,,,b,,", market).products
-    == [kopi]
+  expect parse("note,{header},Note,,\na,Kopi,85000,99000,food,,,b,,", food_market).products
+    == [plain_kopi]
 }
 
 test "commas in a description of several lines don't hide the semicolons" {
   text = """
-    name;target;ceiling;category;shipping;voucher;deskripsi
+    {header.replace(",", ";")};deskripsi
     Kopi;85000;99000;food;;;"Arabika, Gayo, sangrai sedang
     Biji, bubuk halus, atau bubuk kasar
     Dikirim Senin, Rabu, Jumat"
     """
 
-  expect parse(text, market).products == [kopi]
+  expect parse(text, food_market).products == [plain_kopi]
 }
 
 test "a missing column is named, whatever the separator" {
-  text = header.replace(",", each(",", ";", "\t", "|"))
-  column = each(header.trim().split(',').list())
-  expect parse(text.replace(column, "other"), market) fails BadRow {
+  text = "{header}\n".replace(",", each(",", ";", "\t", "|"))
+  column = each(header.split(',').list())
+  expect parse(text.replace(column, "other"), food_market) fails BadRow {
     line: 1,
     problem: "the header has no column \"{column}\"",
   }
 }
 
 test "a stray quote in the header is reported as that" {
-  text = "{header.trim()},size 32\"".replace(",", each(",", ";"))
-  expect parse(text, market) fails csv.ParseError { line: 1, kind: :bare_quote }
+  text = "{header},size 32\"".replace(",", each(",", ";"))
+  expect parse(text, food_market) fails csv.ParseError { line: 1, kind: :bare_quote }
 }
 
 test "a column that's needed can't be given twice" {
   twice = each("name", "Target", "ceiling", "category", " shipping", "voucher")
-  expect parse("\n{header.trim()},{twice}\n", market) fails BadRow { line: 2, .. }
+  expect parse("\n{header},{twice}\n", food_market) fails BadRow { line: 2, .. }
 }
 
 test "a row with a cell too few or too many is refused, since a fee could be lost" {
   names = each("food", "food,free", "food,,,FIVE", "food,,,")
-  expect parse("{header}\nKopi,1,2,{names}", market) fails BadRow { line: 3, .. }
+  expect parse("{header}\n\nKopi,1,2,{names}", food_market) fails BadRow { line: 3, .. }
 }
 
 test "an amount that isn't plain whole rupiah is refused" {
   cell = each("85.000", "\"85,000\"", "85000.5", "-1", "", "Rp85000", "1e3", "1000000000001")
-  expect parse("{header}Kopi,{cell},99000,food,,", market) fails BadRow { line: 2, .. }
-  expect parse("{header}Kopi,85000,{cell},food,,", market) fails BadRow { line: 2, .. }
+  expect parse("{header}\nKopi,{cell},99000,food,,", food_market) fails BadRow { line: 2, .. }
+  expect parse("{header}\nKopi,85000,{cell},food,,", food_market) fails BadRow { line: 2, .. }
 }
 
 test "a cell that looks empty is empty" {
   blank = each(" ", "\u{a0}", "\u{3000}", "\u{200b}")
-  expect parse("{header}Kopi,85000,99000,food,{blank},{blank}", market).products == [kopi]
-  expect parse("{header}{blank},85000,99000,food,,", market) fails BadRow {
+  expect parse("{header}\nKopi,85000,99000,food,{blank},{blank}", food_market).products
+    == [plain_kopi]
+  expect parse("{header}\n{blank},85000,99000,food,,", food_market) fails BadRow {
     line: 2,
     problem: "the product has no name",
   }
@@ -130,12 +131,13 @@ test "a cell that looks empty is empty" {
 
 test "spaces of any kind around a cell are ignored" {
   space = each(" ", "\t", "\u{a0}", "\u{202f}", "\u{3000}")
-  text = "{header}Kopi,85000,99000,food,,".replace(",", "{space},{space}")
-  expect parse(text, market).products == [kopi]
+  text = "{header}\nKopi,85000,99000,food,,".replace(",", "{space},{space}")
+  expect parse(text, food_market).products == [plain_kopi]
 }
 
 test "tabs that line up a header don't hide its bars" {
-  expect parse(header.replace(",", "\t|\t") + "Kopi|85000|99000|food||", market).products == [kopi]
+  expect parse("{header}\n".replace(",", "\t|\t") + "Kopi|85000|99000|food||", food_market).products
+    == [plain_kopi]
 }
 
 test "no kind of space around a row's cells is taken for the separator" {
@@ -143,20 +145,20 @@ test "no kind of space around a row's cells is taken for the separator" {
   space = "{each(spaces)}".replace(separator, "")
   padded_line = each(0..=1)
   var text = ""
-  for at, line in "{header}Kopi,85000,99000,food,,".lines() {
+  for at, line in "{header}\nKopi,85000,99000,food,,".lines() {
     between = if at == padded_line { space + separator + space } else { separator }
     text.add(line.replace(",", between) + "\n")
   }
 
-  expect parse(text, market).products == [kopi]
+  expect parse(text, food_market).products == [plain_kopi]
 }
 
 test "any other text beside a quoted cell is refused" (gap: sheets.Gap) {
   cell =
     each(`"Kopi"_Gayo`, `Kopi_"Gayo"`, `_"Kopi"_ "Gayo"_`, `""_ ""`, "\"Kopi\"_\r", "\r_\"Kopi\"")
   for separator in sheets.separators {
-    text = "{header}{cell},85000,99000,food,,".replace(",", separator)
-    expect parse(text.replace("_", gap.text(separator)), market) fails csv.ParseError {
+    text = "{header}\n{cell},85000,99000,food,,".replace(",", separator)
+    expect parse(text.replace("_", gap.text(separator)), food_market) fails csv.ParseError {
       line: 2,
       ..,
     }
@@ -166,22 +168,23 @@ test "any other text beside a quoted cell is refused" (gap: sheets.Gap) {
 test "a space inside a cell's text stays, even one that can't be seen" {
   space = each(spaces)
   name = "Ko{space}pi"
-  expect parse("{header}{name},85000,99000,food,,", market).products == [Product { ..kopi, name }]
-  expect parse("{header}Kopi,85000,99000,fo{space}od,,", market) fails BadRow { line: 2, .. }
+  expect parse("{header}\n{name},85000,99000,food,,", food_market).products
+    == [Product { ..plain_kopi, name }]
+  expect parse("{header}\nKopi,85000,99000,fo{space}od,,", food_market) fails BadRow { line: 2, .. }
 }
 
 test "a name that was pasted into both files with a zero-width character still matches" {
   pasted = each("_\u{200b}", "\u{feff} _\u{2060}")
   pasted_market = Marketplace {
-    ..market,
+    ..food_market,
     commission: Map.of_pairs([(pasted.replace("_", "food"), cliff.commission)]),
     shipping: Map.of_pairs([(pasted.replace("_", "free"), free_shipping)]),
     vouchers: Map.of_pairs([(pasted.replace("_", "FIVE"), five_off)]),
   }
 
   names = ["food", "free", "FIVE"].map(name => pasted.replace("_", name)).join(",")
-  expect parse("{header}Kopi,1,2,{names}", pasted_market)
-    == parse("{header}Kopi,1,2,food,free,FIVE", market)
+  expect parse("{header}\nKopi,1,2,{names}", pasted_market)
+    == parse("{header}\nKopi,1,2,food,free,FIVE", food_market)
 }
 
 test "of names that look the same, the exact one is taken, and no other is guessed" {
@@ -199,30 +202,30 @@ test "of names that look the same, the exact one is taken, and no other is guess
 
 test "a misspelled name never means that there's no fee" {
   names = each("fod,,", ",,", "food,fre,", "food,,five")
-  expect parse("{header}Kopi,1,2,{names}", market) fails BadRow { line: 2, .. }
-  expect parse(header.replace("voucher", "vouchr"), market) fails BadRow { line: 1, .. }
+  expect parse("{header}\nKopi,1,2,{names}", food_market) fails BadRow { line: 2, .. }
+  expect parse("{header}\n".replace("voucher", "vouchr"), food_market) fails BadRow { line: 1, .. }
 }
 
 test "rates that take the whole price are refused" {
-  expect parse("{header}Kopi,1,2,food,dear,", market) fails BadRow { line: 2, .. }
+  expect parse("{header}\nKopi,1,2,food,dear,", food_market) fails BadRow { line: 2, .. }
 }
 
 test "rates that leave anything at all are accepted" {
   steep = Fee { bands: [Band { percent: 95.99 }] }
-  steep_market = Marketplace { ..market, commission: Map.of_pairs([("food", steep)]) }
+  steep_market = Marketplace { ..food_market, commission: Map.of_pairs([("food", steep)]) }
   listing = singly(Terms { commission: steep, shipping: free_shipping })
-  expect parse("{header}Kopi,85000,99000,food,free,", steep_market).products
-    == [Product { ..kopi, listing }]
+  expect parse("{header}\nKopi,85000,99000,food,free,", steep_market).products
+    == [Product { ..plain_kopi, listing }]
 }
 
-expect parse("{header},1,2,food,,", market) fails BadRow { line: 2, .. }
-expect parse("", market) fails BadRow { line: 1, .. }
-expect parse(header, market).products == []
+expect parse("{header}\n,1,2,food,,", food_market) fails BadRow { line: 2, .. }
+expect parse("", food_market) fails BadRow { line: 1, .. }
+expect parse("{header}\n", food_market).products == []
 
 // The smallest and largest order of a product that has these extra columns and cells.
 fn sizes_read(extra_columns: Str, cells: Str, ceiling: Int = 99_000) -> (Int, Int) {
-  text = "{header.trim()},{extra_columns}\nKopi,85000,{ceiling},food,,,{cells}"
-  listing = parse(text, market).products[0].listing
+  text = "{header},{extra_columns}\nKopi,85000,{ceiling},food,,,{cells}"
+  listing = parse(text, food_market).products[0].listing
   (listing.min_units, listing.max_units)
 }
 
@@ -268,20 +271,20 @@ test "a column of units can't be given twice" {
 
 // What a person might type in a cell: some lines, each of words with one mark between them.
 type Mark = Char where it is ',' | ';' | '\t' | '|' | '"' | ' '
-type Few = Int where 0 <= it <= 9
-data Typed { mark: Mark, marks: Few, line_breaks: Few }
+type UpToNine = Int where 0 <= it <= 9
+data Typed { mark: Mark, marks: UpToNine, line_breaks: UpToNine }
 
 fn Typed.text(self) -> Text {
   line = "a" + "{@mark}a".repeat(@marks)
   line + "\n{line}".repeat(@line_breaks)
 }
 
-data ExtraColumn { position: Few, title: Typed, cell: Typed }
+data ExtraColumn { position: UpToNine, title: Typed, cell: Typed }
 
 test "a sheet gives its products, whatever is in their names and in extra columns" (
   names: List<Typed>,
   extra_columns: List<ExtraColumn>,
-  blank_rows: Few,
+  blank_rows: UpToNine,
 ) {
   var rows: List<List<Text>> = [["name", "target", "ceiling", "category", "shipping", "voucher"]]
   for name in names { rows.push([name.text(), "85000", "99000", "food", "", ""]) }
@@ -297,6 +300,7 @@ test "a sheet gives its products, whatever is in their names and in extra column
     var text = ""
     for _ in 0..blank_rows { csv.add_exact_row(edit text, ["", ""], separator) }
     for row in rows { csv.add_exact_row(edit text, row, separator) }
-    expect parse(text, market).products == names.map(name => Product { ..kopi, name: name.text() })
+    expect parse(text, food_market).products
+      == names.map(name => Product { ..plain_kopi, name: name.text() })
   }
 }
