@@ -1,6 +1,6 @@
 // The whole program, on files that are awkward or bad.
 import ./main { keeps }
-import ./sheets { Padding, full_sheet, header, separators, written }
+import ./sheets { Padding, full_sheet, header, insert_column, separators, written }
 
 // Bad files
 
@@ -215,15 +215,10 @@ test "the report names just the columns that have a title and weren't read" (
   extra_columns: List<(u8, Title)>,
   paddings: List<Padding>,
 ) {
-  var rows = copy full_sheet, titles = List.filled(full_sheet[0].size, Title.untitled)
-  for (position, title) in extra_columns {
-    column = Int(position) % (titles.size + 1)
-    titles.insert(column, title)
-    for at, edit row in rows {
-      row.insert(column, if at == 0 { title.typed } else { "5" })
-    }
-  }
+  var rows = copy full_sheet
+  for (position, title) in extra_columns { insert_column(edit rows, position, title.typed, "5") }
 
+  titles = rows[0].filter_map(cell => Title.all.first_where(title => title.typed == cell))
   named = titles.filter(title => title != :untitled).map(title => "\"{title.shown}\"")
   last_line = if named.is_empty() { "" } else { "Columns ignored: {named.join(", ")}.\n" }
   plain = keeps(written(full_sheet, ",")).report()

@@ -1,7 +1,7 @@
 import csv
 import ./fees { Band, Fee, Voucher }
 import ./samples { cliff, kopi, singly }
-import ./sheets { header, spaces }
+import ./sheets { header, insert_column, spaces, written }
 
 const free_shipping = Fee { bands: [Band { percent: 4 }] }
 const five_off = Voucher { flat: 5_000 }
@@ -279,28 +279,22 @@ fn Typed.text(self) -> Text {
   line + "\n{line}".repeat(@line_breaks)
 }
 
-data ExtraColumn { position: UpToNine, title: Typed, cell: Typed }
+data ExtraColumn { position: u8, title: Typed, cell: Typed }
 
 test "a sheet gives its products, whatever is in their names and in extra columns" (
   names: List<Typed>,
   extra_columns: List<ExtraColumn>,
   blank_rows: UpToNine,
 ) {
-  var rows: List<List<Text>> = [["name", "target", "ceiling", "category", "shipping", "voucher"]]
+  var rows: List<List<Text>> = [header.split(',').map(title => copy title)]
   for name in names { rows.push([name.text(), "85000", "99000", "food", "", ""]) }
   for column in extra_columns {
-    for at, edit row in rows {
-      cell = if at == 0 { column.title } else { column.cell }
-      row.insert(column.position % (row.size + 1), cell.text())
-    }
+    insert_column(edit rows, column.position, column.title.text(), column.cell.text())
   }
 
-  allowed: List<csv.Separator> = [',', ';', '\t', '|']
-  for separator in allowed {
-    var text = ""
-    for _ in 0..blank_rows { csv.add_exact_row(edit text, ["", ""], separator) }
-    for row in rows { csv.add_exact_row(edit text, row, separator) }
-    expect parse(text, food_market).products
-      == names.map(name => Product { ..plain_kopi, name: name.text() })
+  products = names.map(name => Product { ..plain_kopi, name: name.text() })
+  for separator in sheets.separators {
+    text = "{separator}\r\n".repeat(blank_rows) + written(rows, separator, line_end: "\r\n")
+    expect parse(text, food_market).products == products
   }
 }

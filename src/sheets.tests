@@ -20,6 +20,13 @@ pub const full_sheet: List<List<Text>> = [
   [`Teh "melati" , "wangi" ; " " | manis`, "9000", "15000", "food", "", "", "", ""],
 ]
 
+// Puts an extra column anywhere in the sheet, with the same cell in each row under the header.
+pub fn insert_column(edit rows: List<List<Text>>, position: u8, title: Str, cell: Str) {
+  for at, edit row in rows {
+    row.insert(Int(position) % (row.size + 1), if at == 0 { title } else { cell })
+  }
+}
+
 // Any mix of spaces.
 pub data Gap { picks: List<u8> = [] }
 
@@ -31,14 +38,19 @@ pub fn Gap.text(self, separator: Str) -> Text {
 pub data Padding { before: Gap = Gap {}, after: Gap = Gap {}, in_quotes: Gap? = none }
 
 fn Padding.around(self, cell: Str, separator: Str) -> Text {
-  is_quoted = @in_quotes is not none or cell.contains(separator) or cell.has('"')
+  is_quoted = @in_quotes is not none or [separator, `"`, "\n"].any(mark => cell.contains(mark))
   inside = @in_quotes.map(gap => gap.text(separator)) else ""
   typed = if is_quoted { "\"{inside}{cell.replace(`"`, `""`)}{inside}\"" } else { copy cell }
   @before.text(separator) + typed + @after.text(separator)
 }
 
 // The cells take the paddings in turn.
-pub fn written(rows: [List<Text>], separator: Str, paddings: [Padding] = []) -> Text {
+pub fn written(
+  rows: [List<Text>],
+  separator: Str,
+  paddings: [Padding] = [],
+  line_end: Str = "\n",
+) -> Text {
   var text = "", turn = 0
   for row in rows {
     for at, cell in row {
@@ -48,7 +60,7 @@ pub fn written(rows: [List<Text>], separator: Str, paddings: [Padding] = []) -> 
       turn += 1
     }
 
-    text.add("\n")
+    text.add(line_end)
   }
 
   text
