@@ -61,20 +61,27 @@ test "the old price's worst order is picked from the old routine's payouts" {
   expect old_worst_order(up_to_three.listing, 80_500) == Order { units: 2, payout: 9 }
 }
 
-test "there's no advice if the old routine differs on any size of order, worst or not" {
-  expect Comparison(market, up_to_three, usual).advice == :charge(85_600)
+// Compares `up_to_three` again, while the old routine pays Rp1 too much for just one order at this
+// price. Each size of order has its turn. The caller's own comparison has to come first, since it
+// shows which prices are asked about.
+fn expect_each_order_confirmed(request: Request, price: Int) {
   prices = copy Legacy.payouts.calls[0].args.totals
   wrong_units = each(1..=3)
   for units in 1..=wrong_units {
-    var payouts = prices.map(price => coffee.payout(price * units))
-    if units == wrong_units { payouts[0] += 1 }
-    Legacy.payouts.answer_next(payouts)
+    Legacy.payouts.answer_next(prices.map(asked => {
+      coffee.payout(asked * units) + if asked == price and units == wrong_units { 1 } else { 0 }
+    }))
   }
 
-  expect Comparison(market, up_to_three, usual) fails Disagreement {
-    total: 85_600 * wrong_units,
+  expect Comparison(market, up_to_three, request) fails Disagreement {
+    total: price * wrong_units,
     ..,
   }
+}
+
+test "there's no advice if the old routine differs on any size of order, worst or not" {
+  expect Comparison(market, up_to_three, usual).advice == :charge(85_600)
+  expect_each_order_confirmed(usual, 85_600)
 }
 
 test "the price that a limit would give is confirmed too" {
@@ -86,16 +93,5 @@ test "the price that a limit would give is confirmed too" {
 test "the tag price is confirmed for each size of order" {
   with_tag = Request { ..usual, ending: ending("9900") }
   expect Comparison(market, up_to_three, with_tag).tag_price == 89_900
-  prices = copy Legacy.payouts.calls[0].args.totals
-  wrong_units = each(1..=3)
-  for units in 1..=wrong_units {
-    Legacy.payouts.answer_next(prices.map(price => {
-      coffee.payout(price * units) + if price == 89_900 and units == wrong_units { 1 } else { 0 }
-    }))
-  }
-
-  expect Comparison(market, up_to_three, with_tag) fails Disagreement {
-    total: 89_900 * wrong_units,
-    ..,
-  }
+  expect_each_order_confirmed(with_tag, 89_900)
 }

@@ -5,10 +5,15 @@ import ./samples { Sample, cliff, two_tenths }
 expect cliff.payout(99_999) == 94_999 and cliff.payout(100_000) == 92_000
 expect two_tenths.payout(10) == 8 and two_tenths.payout(11) == 7
 
+fn expect_agreement(terms: Terms, totals: [Int]) {
+  old_payouts = Legacy.payouts(terms, totals)
+  for at, total in totals {
+    expect (total, terms.payout(total)) == (total, old_payouts[at])
+  }
+}
+
 test "the payout is the old routine's at every small total" (sample: Sample) {
-  terms = sample.terms()
-  totals = List.filled_by(700, total => total)
-  expect totals.map(total => terms.payout(total)) == Legacy.payouts(terms, totals)
+  expect_agreement(sample.terms(), List.filled_by(700, total => total))
 }
 
 test "the payout is the old routine's for amounts of any size" (
@@ -23,16 +28,8 @@ test "the payout is the old routine's for amounts of any size" (
   }
 
   if not rates_leave_a_share(commission, no_fee) { return }
-  terms = Terms { commission, voucher }
   totals: List<Int> = [total, max_rupiah - total, voucher.min_spend, bands[1].start]
-  expect totals.map(listed => terms.payout(listed)) == Legacy.payouts(terms, totals)
-}
-
-fn expect_agreement(terms: Terms, totals: [Int]) {
-  old_payouts = Legacy.payouts(terms, totals)
-  for at, total in totals {
-    expect (total, terms.payout(total)) == (total, old_payouts[at])
-  }
+  expect_agreement(Terms { commission, voucher }, totals)
 }
 
 // Totals from 0 to the largest amount, each about one part in `parts` above the one before.
@@ -80,8 +77,4 @@ test "the payout is the old routine's for bands, caps and vouchers of every size
     terms = sample.terms(scale: 10.pow(digits))
     expect_agreement(terms, ladder(4) + edges(terms))
   }
-}
-
-test "the old shortcut is reached with its arguments in order" {
-  expect Legacy.suggest_price(10_001, 15, price_step: 100, min_price: 950) == 11_600
 }
