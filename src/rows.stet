@@ -1,7 +1,7 @@
 // Splits the text of a CSV file into rows of cells, and skips the rows that are blank.
 import csv
 import unicode
-import ./spaces { is_space, trimmed }
+import ./spaces { is_all_spaces, is_space }
 
 pub data BadRow { line: Int, problem: Text }
 
@@ -61,7 +61,7 @@ pub type Rows { reader: csv.Reader }
 // Moves to the next row that isn't blank, if there is one.
 pub fn Rows.next(edit self) -> Bool {
   while @reader.next() {
-    if not @cells().all(cell => trimmed(cell).is_empty()) { return true }
+    if not @cells().all(is_all_spaces) { return true }
   }
 
   false

@@ -5,6 +5,8 @@ fn is_zero_width(c: Char) -> Bool { c is '\u{200b}'..='\u{200d}' | '\u{2060}' | 
 
 pub fn is_space(c: Char) -> Bool { c.is_space() or is_zero_width(c) }
 
+pub fn is_all_spaces(text: Str) -> Bool { text.chars.all(is_space) }
+
 pub fn trimmed(text: Str) -> Str { unicode.trim_where(text, is_space) }
 
 // Whether the first or the last character is a space that isn't zero-width.
