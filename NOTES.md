@@ -1,7 +1,7 @@
 # Notes
 
 ## Open questions about the spec
-None. The owner's answers are under "Decided by the owner".
+There are none.
 
 ## Rules that must always hold
 What a price *leaves* is what its worst order leaves per unit, rounded down.
@@ -19,30 +19,22 @@ What a price *leaves* is what its worst order leaves per unit, rounded down.
 11. If I get a report, every column with a title was either read or is named in it as ignored.
 
 ## Other rules
-- The old price is the target plus the markup, raised to the next price that the marketplace can list. It ignores the ceiling, and is shown for comparison even when no price is suggested.
-- The old price's worst order is shown even if that order comes to more than a trillion.
-- Orders tie for worst when they leave the same per unit after rounding down. A dip's loss is per unit too, so a dip of Rp1 can cost an order more than Rp1.
+### Prices
+- The old price is the target plus the markup, raised to the next price that the marketplace can list. It ignores the ceiling, and is always shown, as is its worst order for several units, even if that order comes to more than a trillion.
 - A voucher is never worth more than the order's total. Flat fees are still charged, so a payout can be negative.
-- Dips are marked from the lowest permitted price to the ceiling, whatever the target. One that goes on past the ceiling is cut off there.
-- One bad row stops the whole report. A row is bad if it has more or fewer cells than the header, has no name, names a category, program or voucher that the marketplace lacks, or has top commission and shipping rates that add up to 100% or more.
-- An unknown name in the marketplace's file is refused. Extra columns and blank rows in the products' file are ignored, but a header that repeats one of the eight columns is refused.
-- "Columns ignored" has the titles in the header's order, with their capitals, and a repeated one each time. Empty titles are left out, and so is the line if there's no other. A control character in a title or a product's name is shown as U+FFFD.
-- A row that runs over several lines is counted once, even if its line break is at a cell's edge or in an ignored column. A blank row isn't counted. Lines end in LF or CR LF, as in error messages, so a lone CR inside quotes isn't a line break.
-- Above the header, a line of only spaces and any of the four separators is blank. Below it, a blank row has to use the header's separator.
-- The products' separator is the first of a comma, a semicolon, a bar and a tab that splits the header into its columns. A tab that isn't the separator is a space.
-- Spaces are Unicode's, and also U+200B to U+200D, U+2060 and U+FEFF. They're ignored around a cell, and stay inside its text. Any other text beside a quoted cell is refused, and so is a lone CR outside quotes.
-- If the marketplace lacks a cell's exact name, but has just one that differs by zero-width characters at its ends, that one is used.
-- Capitals in the header are ignored. An empty shipping or voucher cell always means none, even if the marketplace has an entry named "".
-
-### Decided by the owner
-- The rates come from a file, and the sample's are made up. The voucher comes off first, and commission and shipping are charged on what the buyer then pays. A band's rate applies to that whole amount, and not just to the part inside the band.
-- The permitted prices are the multiples of the marketplace's price step, from its minimum price up to and including the merchant's ceiling. With no step or minimum, that's every whole rupiah from Rp1.
-- Dips of Rp1 would bury the real ones, so the report says that it leaves them out, and `--all-dips` lists them. The suggested price always takes them into account.
-- The old routine's arithmetic is fixed, so the search may work on a copy of it.
-- `--all-dips` has no limit, however long it takes.
-- Files have to be UTF-8. Any other is refused, and its encoding isn't guessed.
 - When no price is permitted, the shortfall is the whole target, even if that's Rp0.
-- A voucher is taken to be used whenever the order's total qualifies.
-- The tag price goes on to the first one that will do, however far that is. The report doesn't say why one is missing.
+- Dips are marked from the lowest permitted price to the ceiling, whatever the target, and one that goes on past the ceiling is cut off there. A dip's loss is per unit, so a dip of Rp1 can cost an order more than Rp1.
 - A tag price that meets the target is suggested even if it's in a dip, and its row has no warning of that.
 - If `--ending` is given more than once, only the last is read.
+
+### Reading the files
+- One fault in either file stops the whole report. An unknown name in the marketplace's file is a fault, and so is a header that repeats one of the eight columns. So is a row that has more or fewer cells than the header, has no name, names a category, program or voucher that the marketplace lacks, or has top commission and shipping rates that add up to 100% or more.
+- The separator is the first of a comma, a semicolon, a bar and a tab that splits the header into its columns, whatever their capitals. A tab that isn't the separator is a space.
+- Blank rows are ignored. Above the header, a line of only spaces and any of the four separators is blank. Below it, a blank row has to use the header's separator.
+- Spaces are Unicode's, and also U+200B to U+200D, U+2060 and U+FEFF. Those inside a cell's text stay. Anything but spaces beside a quoted cell is refused.
+- Lines end in LF or CR LF. A lone CR is refused outside quotes, and isn't a line break inside them.
+- If the marketplace lacks a cell's exact name, but has just one that differs by spaces at its ends, of which the outermost are zero-width, that one is used. An empty shipping or voucher cell always means none, even if the marketplace has an entry named "".
+
+### The report's warnings
+- "Columns ignored" has the titles in the header's order, with their capitals, and a repeated one each time. Empty titles are left out, and so is the line if there's no other. A control character in a title or a product's name is shown as U+FFFD.
+- A row that runs over several lines is counted once, even if its line break is at a cell's edge or in an ignored column. A blank row isn't counted. The line that's named is numbered as in error messages.
